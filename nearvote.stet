@@ -1,0 +1,3 @@
+// Classifies any value by a vote of its nearest labeled examples.
+
+pub module
