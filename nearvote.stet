@@ -1,3 +1,11 @@
 // Classifies any value by a vote of its nearest labeled examples.
 
 pub module
+
+import ./neighbors
+
+pub type Distance = neighbors.Distance
+
+pub type Example<T, L> = neighbors.Example<T, L>
+pub type Neighbor = neighbors.Neighbor
+pub type InvalidDistance = neighbors.InvalidDistance
