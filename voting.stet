@@ -1,0 +1,106 @@
+// The vote among a value's nearest examples. Each voter has one vote.
+import ./neighbors { Example, Neighbor, is_nearest_first }
+
+// The label that won, and the examples that voted for and against it, each nearest first.
+pub data Vote<L> { label: L, supporters: List<Neighbor>, dissenters: List<Neighbor> }
+
+// Returns the part of the votes that the winner got, up to 1.
+pub fn Vote.share(self) -> F64 {
+  F64(@supporters.size) / F64(@supporters.size + @dissenters.size)
+}
+
+// Returns how many neighbors vote, if the neighborhood's size is `size`. Any that are exactly as
+// near as the last of those vote too. Otherwise, with a distance that often ties, the labels that
+// the caller listed first would be favored.
+pub fn voter_count(ranking: [Neighbor], size: Size) -> Size {
+  require 1 <= size <= ranking.size
+
+  claim size <= result <= ranking.size
+  claim if is_nearest_first(ranking) {
+    every place, neighbor in ranking {
+      (place < result) == (neighbor.distance <= ranking[size - 1].distance)
+    }
+  }
+
+  var count = size
+  while count < ranking.size and ranking[count].distance == ranking[size - 1].distance {
+    count += 1
+  }
+
+  count
+}
+
+// `arrival` is the number of labels that got a vote before this one did.
+type Standing { votes: Size, arrival: Size }
+
+fn Standing.beats(self, other: Standing) -> Bool {
+  @votes > other.votes or (@votes == other.votes and @arrival < other.arrival)
+}
+
+// Returns the label that leads after each ballot, so that one count serves for every
+// neighborhood size. Of labels that have equal votes, the one whose first ballot came first leads.
+pub fn leaders<L: Key + Copy + Owned>(ballots: [L]) -> List<L> {
+  claim result.size == ballots.size
+  claim every last, leader in result { has_most_votes(leader, ballots[..last + 1]) }
+
+  var standings = Map<L, Standing>(), found = List<L>(), best = Standing { votes: 0, arrival: 0 }
+  for done, label in ballots {
+    invariant found.size == done
+    invariant every other: L {
+      (standings.get(other)?.votes else 0) == ballots[..done].count_of(other)
+    }
+
+    invariant every other: L { ballots[..done].count_of(other) <= best.votes }
+    invariant best.votes == if done == 0 { 0 } else { ballots[..done].count_of(found[done - 1]) }
+    invariant every last, leader in found { has_most_votes(leader, ballots[..last + 1]) }
+
+    var standing = standings.get(label) else Standing { votes: 0, arrival: standings.size }
+    standing.votes += 1
+    standings[label] = standing
+    if standing.beats(best) {
+      best = standing
+      found.push(label)
+    } else {
+      found.push(found[done - 1])
+    }
+  }
+
+  found
+}
+
+pub spec fn has_most_votes<L: Exact + Equal>(label: L, ballots: [L]) -> Bool {
+  every other in ballots { ballots.count_of(other) <= ballots.count_of(label) }
+}
+
+// Returns the label that each voter votes for.
+pub fn ballots_of<T, L: Copy>(voters: [Neighbor], examples: [Example<T, L>]) -> List<L> {
+  voters.map(voter => examples[voter.position].label)
+}
+
+// Lets the nearest `size` neighbors vote, along with any that tie with them.
+pub fn hold_vote<T, L: Key + Copy + Owned>(
+  ranking: [Neighbor],
+  size: Size,
+  examples: [Example<T, L>],
+) -> Vote<L> {
+  require 1 <= size <= ranking.size
+
+  spec nearest = ranking[..voter_count(ranking, size)]
+  claim has_most_votes(result.label, ballots_of(nearest, examples))
+  claim identical(
+    result.supporters,
+    nearest.filter(voter => examples[voter.position].label == result.label),
+  )
+  claim identical(
+    result.dissenters,
+    nearest.filter(voter => examples[voter.position].label != result.label),
+  )
+
+  voters = ranking[..voter_count(ranking, size)]
+  label = leaders(ballots_of(voters, examples))[voters.size - 1]
+  Vote {
+    label,
+    supporters: voters.filter(voter => examples[voter.position].label == label),
+    dissenters: voters.filter(voter => examples[voter.position].label != label),
+  }
+}
