@@ -2,12 +2,18 @@
 
 pub module
 
+import ./classifier
 import ./neighbors
 import ./voting
 
-pub type Distance = neighbors.Distance
-
 pub type Example<T, L> = neighbors.Example<T, L>
 pub type Neighbor = neighbors.Neighbor
-pub type InvalidDistance = neighbors.InvalidDistance
+pub type Distance = neighbors.Distance
+
+pub type Classifier<T: Owned + Copy, L: Owned + Copy + Key> = classifier.Classifier<T, L>
+pub type NeighborhoodSize = classifier.NeighborhoodSize
+pub type Trial = classifier.Trial
 pub type Vote<L> = voting.Vote<L>
+
+pub type NoExamples = neighbors.NoExamples
+pub type InvalidDistance = neighbors.InvalidDistance

@@ -9,6 +9,13 @@ pub type Distance = F64 where it >= 0.0
 // An example, by its position in the list that the caller gave, and how far away it is.
 pub data Neighbor { position: Size, distance: Distance }
 
+// A value can't be given a label without at least one example.
+pub data NoExamples {}
+
+NoExamples is Shown {
+  fn text(self) -> Text { "there has to be at least one example" }
+}
+
 // The distance function returned a negative number or a NaN for the example at position `to`. If
 // it was measuring from an example too, and not from a new value, `from` is that one's position.
 pub data InvalidDistance { from: Size?, to: Size, measured: F64 }
@@ -46,6 +53,7 @@ pub fn measure<T, L>(
 // in their order. Leaving out goes by position, so an example's duplicates are still listed.
 pub fn rank(distances: [Distance], left_out: Size? = none) -> List<Neighbor> {
   claim is_nearest_first(result)
+  claim result.size == distances.size - Int(left_out is some(skipped) and skipped < distances.size)
   claim every neighbor in result {
     neighbor.position != left_out
       and neighbor.position < distances.size

@@ -1,0 +1,104 @@
+// A classifier, which evaluates itself by leaving out each of its examples in turn.
+import ./neighbors { Example, InvalidDistance, Neighbor, NoExamples, measure, rank }
+import ./voting { Vote, ballots_of, hold_vote, leaders, voter_count }
+
+pub type NeighborhoodSize = Size where it >= 1
+
+// How many examples got their own label from a vote of the others, with a neighborhood of one size.
+pub data Trial { size: NeighborhoodSize, correct: Size }
+
+// `trials` has each size that was tried, from 1 up. It's empty if there's only one example.
+pub type Classifier<T: Owned + Copy, L: Owned + Copy + Key> {
+  pub readonly examples: List<Example<T, L>>,
+  pub readonly neighborhood_size: NeighborhoodSize,
+  pub readonly trials: List<Trial>,
+  distance: fn(T, T) -> F64,
+}
+  claim @neighborhood_size <= max(@examples.size - 1, 1) and not @examples.is_empty()
+
+// Tries every neighborhood size, up to `max_size` if that's given, and keeps the smallest of those
+// that get the most examples right. It measures the distance from each example to every other.
+//
+// `distance` is called with the value that's being classified, and then an example's value.
+pub fn Classifier.new(
+  take examples: List<Example<T, L>>,
+  take distance: fn(T, T) -> F64,
+  max_size: NeighborhoodSize? = none,
+) -> Classifier<T, L> fails NoExamples | InvalidDistance {
+  claim if succeeds { identical(result.examples, old examples) }
+  claim if succeeds and result.examples.size > 1 {
+    result.trials.size == min(result.examples.size - 1, max_size else result.examples.size)
+      and is_best(result.neighborhood_size, result.trials)
+  }
+
+  if examples.is_empty() { fail NoExamples {} }
+  others = examples.size - 1
+  trials = try_sizes(examples, distance, min(max_size else others, others))
+  Classifier { examples, neighborhood_size: best_size(trials), trials, distance }
+}
+
+// Returns the label that the nearest examples vote for, and who voted which way.
+pub fn Classifier.classify(self, value: T) -> Vote<L> fails InvalidDistance {
+  hold_vote(rank(measure(value, @examples, @distance)), @neighborhood_size, @examples)
+}
+
+// Ranks the examples that may vote on the one at `position`. All evaluation has to go through this.
+fn rank_others<T, L>(
+  position: Size,
+  examples: [Example<T, L>],
+  distance: fn(T, T) -> F64,
+) -> List<Neighbor> {
+  claim if succeeds {
+    every neighbor in result { neighbor.position != position }
+  }
+
+  rank(measure(examples[position].value, examples, distance, from: position), left_out: position)
+}
+
+fn try_sizes<T, L: Owned + Copy + Key>(
+  examples: [Example<T, L>],
+  distance: fn(T, T) -> F64,
+  max_size: Size,
+) -> List<Trial> {
+  claim if succeeds {
+    result.size == max_size and every at, trial in result { trial.size == at + 1 }
+  }
+
+  var trials = List.filled_by(max_size, at => Trial { size: at + 1, correct: 0 })
+  for position in 0..examples.size {
+    score_example(edit trials, position, rank_others(position, examples, distance), examples)
+  }
+
+  trials
+}
+
+// Credits each size whose vote gives the example at `position` its own label.
+fn score_example<T, L: Owned + Copy + Key>(
+  edit trials: [Trial],
+  position: Size,
+  others: [Neighbor],
+  examples: [Example<T, L>],
+) {
+  proved require every neighbor in others { neighbor.position != position }
+
+  winners = leaders(ballots_of(others, examples))
+  var voters: Size = 0
+  for edit trial in trials {
+    // Sizes that end within one run of ties have the same voters, so the run is only read once.
+    if voters < trial.size { voters = voter_count(others, trial.size) }
+    if winners[voters - 1] == examples[position].label { trial.correct += 1 }
+  }
+}
+
+fn best_size(trials: [Trial]) -> NeighborhoodSize {
+  trials.max_by(trial => (trial.correct, -trial.size))?.size else 1
+}
+
+// No size did better than this one, and no smaller size did as well.
+spec fn is_best(size: Int, trials: [Trial]) -> Bool {
+  any best in trials {
+    best.size == size and every trial in trials {
+      trial.correct < best.correct or (trial.correct == best.correct and trial.size >= size)
+    }
+  }
+}

@@ -1,0 +1,51 @@
+import ./helpers { Color, gap, line }
+
+fn scores(picture: Str) -> List<Int> {
+  Classifier.new(line(picture), gap).trials.map(trial => trial.correct)
+}
+
+test "clean clusters only need the nearest neighbor" {
+  classifier = Classifier.new(line("rrr....ggg"), gap)
+  expect classifier.neighborhood_size == 1
+  expect classifier.classify(3).label == :red and classifier.classify(6).label == :green
+}
+
+test "a wrong label is outvoted by a larger neighborhood" {
+  classifier = Classifier.new(line("r.rg..r.r..........g.g.g.g.g"), gap)
+  expect classifier.neighborhood_size == 3
+  expect classifier.classify(3).dissenters.map(voter => voter.position) == [2]
+}
+
+test "an example doesn't vote for itself" {
+  // If one did, a neighborhood of 1 would get every example right.
+  expect scores("rgrgrg")[0] == 0
+  expect scores("rgb") == [0, 0]
+}
+
+test "an example's duplicate does vote for it" {
+  expect Classifier.new(line("r..g") + line("r..g"), gap).trials[0].correct == 4
+}
+
+test "max_size limits the sizes that are tried" {
+  examples = line("r.rg..r.r..........g.g.g.g.g")
+  expect Classifier.new(examples, gap, max_size: 1).neighborhood_size == 1
+  expect Classifier.new(examples, gap, max_size: 4).trials.size == 4
+  expect Classifier.new(examples, gap, max_size: 99).trials.size == 9
+}
+
+test "one example is enough, and none isn't" {
+  classifier = Classifier.new(line("b"), gap)
+  expect classifier.classify(50).label == :blue and classifier.trials.is_empty()
+  expect Classifier.new(line(""), gap) fails NoExamples {}
+}
+
+fn signed_gap(a: Int, b: Int) -> F64 { F64(b - a) }
+
+test "a bad distance is refused in training and in classifying" {
+  expect Classifier.new(line("r..g"), signed_gap) fails InvalidDistance { from: some(1), to: 0, .. }
+  expect Classifier.new(line("r"), signed_gap).classify(2) fails InvalidDistance {
+    from: none,
+    to: 0,
+    ..,
+  }
+}
