@@ -7,6 +7,9 @@ pub type NeighborhoodSize = Size where it >= 1
 // How many examples got their own label from a vote of the others, with a neighborhood of one size.
 pub data Trial { size: NeighborhoodSize, correct: Size }
 
+// An example whose label may be a mistake, and the vote of the others, which gave it another.
+pub data Suspect<L> { position: Size, vote: Vote<L> }
+
 // `trials` has each size that was tried, from 1 up. It's empty if there's only one example.
 pub type Classifier<T: Owned + Copy, L: Owned + Copy + Key> {
   pub readonly examples: List<Example<T, L>>,
@@ -40,6 +43,31 @@ pub fn Classifier.new(
 // Returns the label that the nearest examples vote for, and who voted which way.
 pub fn Classifier.classify(self, value: T) -> Vote<L> fails InvalidDistance {
   hold_vote(rank(measure(value, @examples, @distance)), @neighborhood_size, @examples)
+}
+
+// Returns the examples that the others outvote. Those where the winner has the largest share come
+// first. Like training, it measures the distance from each example to every other.
+pub fn Classifier.suspects(self) -> List<Suspect<L>> fails InvalidDistance {
+  claim if succeeds {
+    every suspect in result {
+      suspect.position < @examples.size
+        and suspect.vote.label != @examples[suspect.position].label
+        and (every voter in suspect.vote.supporters { voter.position != suspect.position })
+        and (every voter in suspect.vote.dissenters { voter.position != suspect.position })
+    }
+  }
+
+  // An only example has nobody to vote on it.
+  if @examples.size == 1 { return [] }
+
+  var suspects = List<Suspect<L>>()
+  for position, example in @examples {
+    vote = hold_vote(rank_others(position, @examples, @distance), @neighborhood_size, @examples)
+    if vote.label != example.label { suspects.push(Suspect { position, vote }) }
+  }
+
+  suspects.sort_by(suspect => -suspect.vote.share())
+  suspects
 }
 
 // Ranks the examples that may vote on the one at `position`. All evaluation has to go through this.

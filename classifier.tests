@@ -49,3 +49,20 @@ test "a bad distance is refused in training and in classifying" {
     ..,
   }
 }
+
+test "a wrong label is suspected, and its neighbors' labels aren't" {
+  suspects = Classifier.new(line("r.rg..r.r..........g.g.g.g.g"), gap).suspects()
+  expect suspects.map(suspect => (suspect.position, suspect.vote.label)) == [(2, :red)]
+  expect suspects[0].vote.supporters.map(voter => voter.position) == [1, 0, 3]
+}
+
+test "the clearest mistake comes first" {
+  // The example at 1 has one neighbor on its side, and the last one has none.
+  suspects = Classifier.new(line("grr.......bb..g"), gap, max_size: 1).suspects()
+  expect suspects.map(suspect => (suspect.position, suspect.vote.share()))
+    == [(0, 1.0), (5, 1.0), (1, 0.5)]
+}
+
+test "clean clusters have no suspects, and nor does an only example" {
+  expect Classifier.new(line(each("rrr....ggg", "b")), gap).suspects().is_empty()
+}

@@ -14,6 +14,7 @@ pub type Classifier<T: Owned + Copy, L: Owned + Copy + Key> = classifier.Classif
 pub type NeighborhoodSize = classifier.NeighborhoodSize
 pub type Trial = classifier.Trial
 pub type Vote<L> = voting.Vote<L>
+pub type Suspect<L> = classifier.Suspect<L>
 
 pub type NoExamples = neighbors.NoExamples
 pub type InvalidDistance = neighbors.InvalidDistance

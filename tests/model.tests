@@ -83,3 +83,16 @@ test "the vote and its voters are the model's" (drawn: Drawn, ruler: Ruler) {
     })
   }
 }
+
+test "the suspects are the examples that the model outvotes" (drawn: Drawn, ruler: Ruler) {
+  examples = samples(drawn)
+  classifier = Classifier.new(examples, apart(_, _, ruler))
+  size = classifier.neighborhood_size
+  suspects = classifier.suspects()
+  expect suspects.map(suspect => suspect.position).sorted() == model_mistakes(examples, size, ruler)
+  expect suspects.map(suspect => -suspect.vote.share()).is_sorted()
+  for suspect in suspects {
+    others = without(examples, suspect.position)
+    expect suspect.vote.label == model_label(examples[suspect.position].value, others, size, ruler)
+  }
+}
