@@ -42,7 +42,12 @@ pub fn Classifier.new(
 
 // Returns the label that the nearest examples vote for, and who voted which way.
 pub fn Classifier.classify(self, value: T) -> Vote<L> fails InvalidDistance {
-  hold_vote(rank(measure(value, @examples, @distance)), @neighborhood_size, @examples)
+  hold_vote(@ranking(value), @neighborhood_size, @examples)
+}
+
+// Lists every example, nearest to the value first. `from` is only for a failure to report.
+internal fn Classifier.ranking(self, value: T, from: Size? = none) -> List<Neighbor> {
+  rank(measure(value, @examples, @distance, from))
 }
 
 // Returns the examples that the others outvote. Those where the winner has the largest share come

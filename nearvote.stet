@@ -2,6 +2,7 @@
 
 pub module
 
+import ./calibration
 import ./classifier
 import ./neighbors
 import ./voting
@@ -15,6 +16,10 @@ pub type NeighborhoodSize = classifier.NeighborhoodSize
 pub type Trial = classifier.Trial
 pub type Vote<L> = voting.Vote<L>
 pub type Suspect<L> = classifier.Suspect<L>
+
+pub type Calibrated<T: Owned + Copy, L: Owned + Copy + Key> = calibration.Calibrated<T, L>
+pub type Confidence = calibration.Confidence
+pub type Prediction<L: Owned + Copy> = calibration.Prediction<L>
 
 pub type NoExamples = neighbors.NoExamples
 pub type InvalidDistance = neighbors.InvalidDistance

@@ -1,0 +1,98 @@
+// Offers a set of plausible labels, by split conformal prediction.
+//
+// Each label gets a measure of how doubtful it is for a value. The calibration set shows how
+// doubtful true labels turn out to be, and a label is offered unless it's more doubtful than the
+// wanted share of those.
+import ./classifier { Classifier }
+import ./neighbors { Example, InvalidDistance, Neighbor }
+import ./voting { Vote, hold_vote, voter_count }
+
+// How often the true label should be among those that are offered, such as 0.9.
+pub type Confidence = F64 where 0.0 <= it <= 1.0
+
+// The vote on a value, and how plausible each of the other labels is.
+pub type Prediction<L: Owned + Copy> { pub readonly vote: Vote<L>, rivals: List<Rival<L>> }
+
+// A label that lost the vote. It's offered at any confidence above `level`.
+type Rival<L> { label: L, level: F64 }
+
+// Returns the plausible labels, starting with the vote's winner and then the least doubtful. With
+// n calibration examples, a confidence above n / (n + 1) can't rule any out.
+pub fn Prediction.labels(self, confidence: Confidence) -> List<L> {
+  claim identical(result.first(), some(@vote.label))
+
+  var labels: List<L> = [copy @vote.label]
+  labels.append(@rivals.filter(rival => rival.level < confidence).map(rival => rival.label))
+  labels
+}
+
+// `against` is the share of the voters that didn't vote for a label. That alone is too coarse, as
+// a small neighborhood gives most labels no votes, and they'd be offered all together or not at
+// all. So ties go by `remoteness`: how many times farther the label's nearest example is than the
+// nearest of any label.
+type Doubt { against: F64, remoteness: F64 }
+
+Doubt is Ordered
+
+// `labels` has those of both the examples and the calibration set. `true_doubts` is sorted.
+pub type Calibrated<T: Owned + Copy, L: Owned + Copy + Key> {
+  pub readonly classifier: Classifier<T, L>,
+  labels: List<L>,
+  true_doubts: List<Doubt>,
+}
+
+// Calibrates a classifier on examples that it wasn't trained on. They have to be a fair sample of
+// the values to come, so don't weed out the hard ones. They never vote.
+pub fn Calibrated.new(
+  take classifier: Classifier<T, L>,
+  held_out: [Example<T, L>],
+) -> Calibrated<T, L> fails InvalidDistance {
+  var labels = Set.of(classifier.examples.map(example => example.label))
+  var true_doubts = List<Doubt>()
+  for position, example in held_out {
+    labels.add(example.label)
+    ranking = classifier.ranking(example.value, from: position)
+    true_doubts.push(doubt_of(example.label, ranking, classifier))
+  }
+
+  true_doubts.sort()
+  Calibrated { classifier, labels: labels.keys(), true_doubts }
+}
+
+// Votes on a value, and weighs each label that lost against the calibration set.
+pub fn Calibrated.predict(self, value: T) -> Prediction<L> fails InvalidDistance {
+  ranking = @classifier.ranking(value)
+  vote = hold_vote(ranking, @classifier.neighborhood_size, @classifier.examples)
+  rivals = @labels
+    .filter(label => label != vote.label)
+    .map(label => (label, doubt_of(label, ranking, @classifier)))
+    .sorted_by(((_, doubt)) => doubt)
+    .map(((label, doubt)) => Rival { label, level: level_of(doubt, @true_doubts) })
+  Prediction { vote, rivals }
+}
+
+// The share of the true labels that were less doubtful, where the new value counts as one more.
+// Dividing here, and not multiplying the confidence, makes 7 in 100 exactly equal to 0.07.
+fn level_of(doubt: Doubt, true_doubts: [Doubt]) -> F64 {
+  F64(true_doubts.partition_point(known => known < doubt)) / F64(true_doubts.size + 1)
+}
+
+fn doubt_of<T: Owned + Copy, L: Owned + Copy + Key>(
+  label: L,
+  ranking: [Neighbor],
+  classifier: Classifier<T, L>,
+) -> Doubt {
+  examples = classifier.examples
+  voters = ranking[..voter_count(ranking, classifier.neighborhood_size)]
+  against = F64(voters.count(voter => examples[voter.position].label != label)) / F64(voters.size)
+
+  // A label that only the calibration set has is as doubtful as can be.
+  closest = ranking.first_where(neighbor => examples[neighbor.position].label == label)
+    else return Doubt { against, remoteness: F64.infinity() }
+  Doubt { against, remoteness: times_farther(closest.distance, ranking[0].distance) }
+}
+
+// Dividing two zeros or two infinities would give a NaN, and a zero may have a minus sign.
+fn times_farther(far: F64, near: F64) -> F64 {
+  if far == near { 1.0 } else { far / near.abs() }
+}
