@@ -1,5 +1,5 @@
 // Compares the package, as a user sees it, with a slow model that calls none of its code.
-import nearvote { Classifier, Example }
+import nearvote { Calibrated, Classifier, Example }
 
 // There are few spots and labels, so that ties, duplicates and conflicts are common.
 type Spot = Int where 0 <= it <= 7
@@ -95,4 +95,68 @@ test "the suspects are the examples that the model outvotes" (drawn: Drawn, rule
     others = without(examples, suspect.position)
     expect suspect.vote.label == model_label(examples[suspect.position].value, others, size, ruler)
   }
+}
+
+type Percent = Int where 0 <= it <= 100
+
+fn model_doubt(sample: Sample, examples: [Sample], size: Int, ruler: Ruler) -> (F64, F64) {
+  voters = model_voters(sample.value, examples, size, ruler)
+  against = F64(voters.count(at => examples[at].label != sample.label)) / F64(voters.size)
+  own = examples.filter(example => example.label == sample.label)
+  far = own.map(example => apart(sample.value, example.value, ruler)).min()
+    else return (against, F64.infinity())
+  near = apart(sample.value, examples[voters[0]].value, ruler)
+  (against, if far == near { 1.0 } else { far / near })
+}
+
+test "the offered labels are those within the textbook threshold" (
+  drawn: Drawn,
+  drawn_apart: Drawn,
+  ruler: Ruler,
+  percent: Percent,
+) {
+  examples = samples(drawn)
+  held_out = samples(drawn_apart)
+  classifier = Classifier.new(examples, apart(_, _, ruler))
+  size = classifier.neighborhood_size
+  calibrated = Calibrated.new(classifier, held_out)
+  doubts = held_out.map(sample => model_doubt(sample, examples, size, ruler)).sorted()
+  place = ((held_out.size + 1) * percent).ceil_div(100)
+  for value in -1..=8 {
+    prediction = calibrated.predict(value)
+    offered = prediction.labels(F64(percent) / 100.0)
+    expect prediction.vote == classifier.classify(value)
+    expect Set.of(offered).size == offered.size
+    for label in Color.all {
+      doubt = model_doubt(Sample { value, label }, examples, size, ruler)
+      is_known = (examples + held_out).any(example => example.label == label)
+      is_within = place > doubts.size or (place > 0 and doubt <= doubts[place - 1])
+      expect offered.has(label) == (label == prediction.vote.label or (is_known and is_within))
+    }
+  }
+}
+
+// This needs no model and no luck. If any example of a pool is equally likely to be the new one,
+// and the rest calibrate, then the chance of a miss is just the share of the pool that's missed.
+test "the true label is offered as often as was asked" (
+  drawn: Drawn,
+  drawn_pool: Drawn,
+  ruler: Ruler,
+  percent: Percent,
+) {
+  examples = samples(drawn)
+  pool = samples(drawn_pool)
+  classifier = Classifier.new(examples, apart(_, _, ruler))
+  var misses = 0
+  for position, sample in pool {
+    held_out = without(pool, position)
+    offered =
+      Calibrated.new(classifier, held_out).predict(sample.value).labels(F64(percent) / 100.0)
+
+    // A label that was never seen can't be offered.
+    is_known = (examples + held_out).any(example => example.label == sample.label)
+    if is_known and not offered.has(sample.label) { misses += 1 }
+  }
+
+  expect misses * 100 <= pool.size * (100 - percent)
 }
