@@ -4,6 +4,7 @@ pub module
 
 import ./calibration
 import ./classifier
+import ./condensing
 import ./neighbors
 import ./voting
 
@@ -21,5 +22,9 @@ pub type Calibrated<T: Owned + Copy, L: Owned + Copy + Key> = calibration.Calibr
 pub type Confidence = calibration.Confidence
 pub type Prediction<L: Owned + Copy> = calibration.Prediction<L>
 
+pub type Condensed<T: Owned + Copy, L: Owned + Copy + Key> = condensing.Condensed<T, L>
+pub type Conflict = condensing.Conflict
+
 pub type NoExamples = neighbors.NoExamples
 pub type InvalidDistance = neighbors.InvalidDistance
+pub type ApartFromItself = condensing.ApartFromItself

@@ -1,5 +1,5 @@
 // Compares the package, as a user sees it, with a slow model that calls none of its code.
-import nearvote { Calibrated, Classifier, Example }
+import nearvote { Calibrated, Classifier, Condensed, Example }
 
 // There are few spots and labels, so that ties, duplicates and conflicts are common.
 type Spot = Int where 0 <= it <= 7
@@ -159,4 +159,28 @@ test "the true label is offered as often as was asked" (
   }
 
   expect misses * 100 <= pool.size * (100 - percent)
+}
+
+test "a condensed store only gets its reported conflicts wrong" (drawn: Drawn, ruler: Ruler) {
+  examples = samples(drawn)
+  store = Condensed.new(examples, apart(_, _, ruler))
+  expect store.examples == store.positions.map(position => examples[position])
+  for position, example in examples {
+    answer = store.classify(example.value).label
+    decider = model_voters(example.value, examples, 1, ruler)[0]
+    expect answer == examples[decider].label
+
+    reported = store.conflicts.filter(conflict => conflict.position == position)
+    expect reported.map(conflict => conflict.other)
+      == if answer == example.label { [] } else { [decider] }
+    expect apart(example.value, examples[decider].value, ruler) == 0.0
+
+    // Away from conflicts, it doesn't matter how ties are broken.
+    if examples.all(other => {
+      other.label == example.label or apart(example.value, other.value, ruler) > 0.0
+    }) {
+      ties = model_voters(example.value, store.examples, 1, ruler)
+      expect ties.all(at => store.examples[at].label == example.label)
+    }
+  }
 }
