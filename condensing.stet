@@ -28,40 +28,87 @@ pub type Condensed<T: Owned + Copy, L: Owned + Copy + Key> {
   pub readonly conflicts: List<Conflict>,
   distance: fn(T, T) -> F64,
 }
-  claim @positions.size == @examples.size
+  claim @positions.size == @examples.size > 0
 
 // Picks the examples to keep. They're few if the labels form clusters, though not always the fewest
 // possible. While it works, it holds the distance between every two examples, at 8 bytes each.
 pub fn Condensed.new(examples: [Example<T, L>], take distance: fn(T, T) -> F64) -> Condensed<T, L>
     fails NoExamples | InvalidDistance | ApartFromItself {
-  if examples.is_empty() { fail NoExamples {} }
-
-  var rows = List<List<Distance>>()
-  for position, example in examples {
-    rows.push(measure(example.value, examples, distance, from: position))
-  }
-
-  labels = examples.map(example => example.label)
-  conflicts = find_conflicts(rows, labels)
-  var kept = List<Example<T, L>>(), positions = List<Size>()
-  for position, is_kept in choose(rows, labels) {
-    if is_kept {
-      kept.push(examples[position])
-      positions.push(position)
+  claim if succeeds {
+    every at, position in result.positions {
+      position < examples.size and identical(result.examples[at], examples[position])
     }
   }
 
-  Condensed { examples: kept, positions, conflicts, distance }
+  // An example gets its own label exactly when it isn't reported as a conflict.
+  claim if succeeds {
+    every position, example in examples {
+      every at, kept in result.examples {
+        if result.is_nearest(at, example.value) {
+          (kept.label == example.label) != is_reported(position, result.conflicts)
+        }
+      }
+    }
+  }
+
+  claim if succeeds {
+    every conflict in result.conflicts {
+      conflict.position < examples.size
+        and conflict.other < examples.size
+        and examples[conflict.position].label != examples[conflict.other].label
+        and result.apart(examples[conflict.position].value, examples[conflict.other].value) == 0.0
+    }
+  }
+
+  if examples.is_empty() { fail NoExamples {} }
+
+  rows = measure_all(examples, distance)
+  labels = examples.map(example => example.label)
+  conflicts = find_conflicts(rows, labels)
+  is_kept = choose(rows, labels)
+  positions = positions_of(is_kept)
+  kept = positions.map(position => examples[position])
+  store = Condensed { examples: kept, positions, conflicts, distance }
+  prove every position, example in examples {
+    every at in 0..store.positions.size {
+      if store.is_nearest(at, example.value) {
+        labels[store.positions[at]] == labels[nearest(rows[position])]
+      }
+    }
+  } by {
+    prove every other in 0..store.positions.size {
+      rows[position][store.positions[other]]
+        == store.apart(example.value, store.examples[other].value)
+    }
+
+    nearest_kept_agrees(
+      rows[position],
+      labels,
+      is_kept,
+      store.positions,
+      at,
+      nearest(rows[position]),
+    )
+  }
+
+  store
 }
 
 // Returns the label of the nearest example that was kept, which is the vote's only supporter. Its
 // position is in the original list.
 pub fn Condensed.classify(self, value: T) -> Vote<L> fails InvalidDistance {
+  claim if succeeds {
+    any at in 0..@examples.size {
+      @is_nearest(at, value) and result.label == @examples[at].label
+    }
+  }
+
   distances = measure(value, @examples, @distance) catch e {
     fail InvalidDistance { ..e, to: @positions[e.to] }
   }
 
   at = nearest(distances)
+  prove @is_nearest(at, value)
   Vote {
     label: @examples[at].label,
     supporters: [Neighbor { position: @positions[at], distance: distances[at] }],
@@ -75,7 +122,7 @@ fn nearest(distances: [Distance]) -> Size {
 
   claim result < distances.size
   claim every position, distance in distances {
-    distances[result] < distance or (distances[result] == distance and result <= position)
+    comes_first(distances[result], result, distance, position)
   }
 
   var best: Size = 0
@@ -87,7 +134,41 @@ fn nearest(distances: [Distance]) -> Size {
 }
 
 // `rows[a][b]` is the distance from example a to example b.
+fn measure_all<T, L>(examples: [Example<T, L>], distance: fn(T, T) -> F64) -> List<List<Distance>> {
+  claim if succeeds {
+    is_square(result, examples.size) and every from, row in result {
+      every to in 0..examples.size {
+        row[to] == distance(examples[from].value, examples[to].value)
+      }
+    }
+  }
+
+  var rows = List<List<Distance>>()
+  for position, example in examples {
+    rows.push(measure(example.value, examples, distance, from: position))
+  }
+
+  rows
+}
+
 fn find_conflicts<L: Key>(rows: [List<Distance>], labels: [L]) -> List<Conflict> {
+  proved require is_square(rows, labels.size)
+
+  claim if succeeds {
+    every position, row in rows {
+      is_reported(position, result) == (labels[nearest(row)] != labels[position])
+    }
+  }
+
+  claim if succeeds {
+    every conflict in result {
+      conflict.position < rows.size
+        and conflict.other < rows.size
+        and labels[conflict.position] != labels[conflict.other]
+        and rows[conflict.position][conflict.other] == 0.0
+    }
+  }
+
   var conflicts = List<Conflict>()
   for position, row in rows {
     other = nearest(row)
@@ -102,11 +183,27 @@ fn find_conflicts<L: Key>(rows: [List<Distance>], labels: [L]) -> List<Conflict>
 // Says which examples to keep. Keeping one can spoil the answer for another that had been right,
 // so it goes over them until nothing is added.
 fn choose<L: Key>(rows: [List<Distance>], labels: [L]) -> List<Bool> {
+  proved require is_square(rows, labels.size)
+
+  claim result.size == rows.size
+  claim every row in rows { is_settled(row, labels, result) }
+
   deciders = rows.map(row => nearest(row))
   var is_kept = List.filled(rows.size, false)
   loop {
+    decreases is_kept.count(kept => not kept)
+
+    spec before = is_kept
     var has_grown = false
     for position, row in rows {
+      invariant if has_grown {
+        is_kept.count(kept => not kept) < before.count(kept => not kept)
+      } else {
+        is_kept == before
+      }
+
+      invariant has_grown or every done in 0..position { is_settled(rows[done], labels, is_kept) }
+
       decider = deciders[position]
       if not is_kept[decider] and not clearly_wins(labels[decider], row, labels, is_kept) {
         is_kept[decider] = true
@@ -121,8 +218,20 @@ fn choose<L: Key>(rows: [List<Distance>], labels: [L]) -> List<Bool> {
 // Whether a kept example with this label is strictly nearer than every kept one with another. A
 // tie isn't enough, since the answer would then depend on the order that the store is kept in.
 fn clearly_wins<L: Key>(label: L, row: [Distance], labels: [L], is_kept: [Bool]) -> Bool {
+  proved require row.size == labels.size == is_kept.size
+
+  claim if result { is_clear_winner(label, row, labels, is_kept) }
+
   var ally: Distance? = none, rival: Distance? = none
   for position, distance in row {
+    invariant if ally is some(near) {
+      any at in 0..position { is_kept[at] and labels[at] == label and row[at] == near }
+    }
+
+    invariant every at in 0..position {
+      if is_kept[at] and labels[at] != label { rival is some(far) and far <= row[at] }
+    }
+
     if not is_kept[position] { continue }
     edit least = if labels[position] == label { ally } else { rival }
     least = min(least else distance, distance)
@@ -131,4 +240,91 @@ fn clearly_wins<L: Key>(label: L, row: [Distance], labels: [L], is_kept: [Bool])
   near = ally else return false
   far = rival else return true
   near < far
+}
+
+fn positions_of(is_kept: [Bool]) -> List<Size> {
+  claim lists_kept(result, is_kept)
+
+  var positions = List<Size>()
+  for position, kept in is_kept {
+    invariant lists_kept(positions, is_kept[..position])
+
+    if kept { positions.push(position) }
+  }
+
+  positions
+}
+
+// The claims above are written in terms of these definitions.
+
+pub spec fn Condensed.apart(self, from: T, to: T) -> F64 { @distance(from, to) }
+
+// No kept example is nearer to the value than the one at `at`, and no earlier one is as near.
+pub spec fn Condensed.is_nearest(self, at: Int, value: T) -> Bool {
+  0 <= at < @examples.size and every other, example in @examples {
+    comes_first(@apart(value, @examples[at].value), at, @apart(value, example.value), other)
+  }
+}
+
+spec fn comes_first(distance: F64, position: Int, other_distance: F64, other: Int) -> Bool {
+  distance < other_distance or (distance == other_distance and position <= other)
+}
+
+pub spec fn is_reported(position: Int, conflicts: [Conflict]) -> Bool {
+  any conflict in conflicts { conflict.position == position }
+}
+
+spec fn is_square(rows: [List<Distance>], size: Int) -> Bool {
+  rows.size == size and every row in rows { row.size == size }
+}
+
+spec fn is_clear_winner<L: Exact + Equal>(
+  label: L,
+  row: [Distance],
+  labels: [L],
+  is_kept: [Bool],
+) -> Bool {
+  row.size == labels.size == is_kept.size and any ally in 0..row.size {
+    is_kept[ally] and labels[ally] == label and every rival in 0..row.size {
+      if is_kept[rival] and labels[rival] != label { row[ally] < row[rival] }
+    }
+  }
+}
+
+// The kept examples give this row's example the label that the full list does.
+spec fn is_settled<L: Exact + Equal>(row: [Distance], labels: [L], is_kept: [Bool]) -> Bool {
+  row.size == labels.size == is_kept.size and any decider in 0..row.size {
+    (every other, distance in row { comes_first(row[decider], decider, distance, other) })
+      and (is_kept[decider] or is_clear_winner(labels[decider], row, labels, is_kept))
+  }
+}
+
+// The positions are those that are kept, in order.
+spec fn lists_kept(positions: [Size], is_kept: [Bool]) -> Bool {
+  (every position in positions { position < is_kept.size and is_kept[position] })
+    and (every position, kept in is_kept {
+      if kept { positions.has(position) }
+    })
+    and every later in 0..positions.size {
+      every earlier in 0..later { positions[earlier] < positions[later] }
+    }
+}
+
+proof fn nearest_kept_agrees<L: Exact + Equal>(
+  row: [Distance],
+  labels: [L],
+  is_kept: [Bool],
+  positions: [Size],
+  at: Int,
+  decider: Int,
+) {
+  require is_settled(row, labels, is_kept), lists_kept(positions, is_kept), 0 <= at < positions.size
+  require every other, position in positions {
+    comes_first(row[positions[at]], at, row[position], other)
+  }
+
+  require 0 <= decider < row.size,
+    every other, distance in row { comes_first(row[decider], decider, distance, other) }
+
+  claim labels[positions[at]] == labels[decider]
 }

@@ -1,5 +1,7 @@
 // Laws about several calls. This file is only here for its proofs, and users can't import it.
 import ./calibration { Confidence, Prediction }
+import ./condensing { Condensed, is_reported }
+import ./neighbors { Example }
 
 // Asking for higher confidence never removes a label from the offered set.
 pub proof fn more_confidence_keeps_labels(
@@ -10,4 +12,25 @@ pub proof fn more_confidence_keeps_labels(
   require lower <= higher
 
   claim every label in prediction.labels(lower) { prediction.labels(higher).has(label) }
+}
+
+// Proofs about a stored function cover the functions that the package stores. A table can stand for
+// any distance at all, even one that's lopsided or returns a NaN.
+fn look_up(from: Int, to: Int, table: Map<(Int, Int), F64>) -> F64 {
+  table.get((from, to)) else 0.0
+}
+
+// A condensed store gives an original example its own label, unless it reports a conflict for it.
+pub fn condense_then_classify(
+  examples: [Example<Int, Int>],
+  table: Map<(Int, Int), F64>,
+  position: Size,
+) -> ProofOnly<Bool> {
+  require position < examples.size
+
+  claim if succeeds { result }
+
+  store = Condensed.new(examples, look_up(_, _, table))
+  vote = store.classify(examples[position].value)
+  proof_only((vote.label == examples[position].label) != is_reported(position, store.conflicts))
 }
