@@ -21,7 +21,8 @@ ApartFromItself is Shown {
 }
 
 // `examples` are those that were kept, in their original order, and `positions` says where each
-// was in the original list. `conflicts` are the original examples that get another label.
+// was in the original list. The order matters, since the earlier of two equally near examples
+// decides. `conflicts` are the original examples that get another label.
 pub type Condensed<T: Owned + Copy, L: Owned + Copy + Key> {
   pub readonly examples: List<Example<T, L>>,
   pub readonly positions: List<Size>,
@@ -205,41 +206,36 @@ fn choose<L: Key>(rows: [List<Distance>], labels: [L]) -> List<Bool> {
       invariant has_grown or every done in 0..position { is_settled(rows[done], labels, is_kept) }
 
       decider = deciders[position]
-      if not is_kept[decider] and not clearly_wins(labels[decider], row, labels, is_kept) {
-        is_kept[decider] = true
-        has_grown = true
-      }
+      if is_kept[decider] { continue }
+      if nearest_kept(row, is_kept) is some(at) and labels[at] == labels[decider] { continue }
+      is_kept[decider] = true
+      has_grown = true
     }
 
     if not has_grown { return is_kept }
   }
 }
 
-// Whether a kept example with this label is strictly nearer than every kept one with another. A
-// tie isn't enough, since the answer would then depend on the order that the store is kept in.
-fn clearly_wins<L: Key>(label: L, row: [Distance], labels: [L], is_kept: [Bool]) -> Bool {
-  proved require row.size == labels.size == is_kept.size
+// Breaks ties as `nearest` does, so that it finds the example that the finished store will.
+fn nearest_kept(row: [Distance], is_kept: [Bool]) -> Size? {
+  proved require row.size == is_kept.size
 
-  claim if result { is_clear_winner(label, row, labels, is_kept) }
+  claim if result is some(at) { is_nearest_kept(at, row, is_kept) }
 
-  var ally: Distance? = none, rival: Distance? = none
+  var best: Size? = none
   for position, distance in row {
-    invariant if ally is some(near) {
-      any at in 0..position { is_kept[at] and labels[at] == label and row[at] == near }
-    }
-
-    invariant every at in 0..position {
-      if is_kept[at] and labels[at] != label { rival is some(far) and far <= row[at] }
+    invariant if best is some(at) {
+      is_nearest_kept(at, row[..position], is_kept[..position])
+    } else {
+      every at in 0..position { not is_kept[at] }
     }
 
     if not is_kept[position] { continue }
-    edit least = if labels[position] == label { ally } else { rival }
-    least = min(least else distance, distance)
+    if best is some(at) and row[at] <= distance { continue }
+    best = position
   }
 
-  near = ally else return false
-  far = rival else return true
-  near < far
+  best
 }
 
 fn positions_of(is_kept: [Bool]) -> List<Size> {
@@ -278,16 +274,9 @@ spec fn is_square(rows: [List<Distance>], size: Int) -> Bool {
   rows.size == size and every row in rows { row.size == size }
 }
 
-spec fn is_clear_winner<L: Exact + Equal>(
-  label: L,
-  row: [Distance],
-  labels: [L],
-  is_kept: [Bool],
-) -> Bool {
-  row.size == labels.size == is_kept.size and any ally in 0..row.size {
-    is_kept[ally] and labels[ally] == label and every rival in 0..row.size {
-      if is_kept[rival] and labels[rival] != label { row[ally] < row[rival] }
-    }
+spec fn is_nearest_kept(at: Int, row: [Distance], is_kept: [Bool]) -> Bool {
+  0 <= at < row.size and row.size == is_kept.size and is_kept[at] and every other, distance in row {
+    if is_kept[other] { comes_first(row[at], at, distance, other) }
   }
 }
 
@@ -295,7 +284,9 @@ spec fn is_clear_winner<L: Exact + Equal>(
 spec fn is_settled<L: Exact + Equal>(row: [Distance], labels: [L], is_kept: [Bool]) -> Bool {
   row.size == labels.size == is_kept.size and any decider in 0..row.size {
     (every other, distance in row { comes_first(row[decider], decider, distance, other) })
-      and (is_kept[decider] or is_clear_winner(labels[decider], row, labels, is_kept))
+      and any at in 0..row.size {
+        is_nearest_kept(at, row, is_kept) and labels[at] == labels[decider]
+      }
   }
 }
 

@@ -9,8 +9,12 @@ test "each clean cluster shrinks to one example" {
 }
 
 test "an example that a later addition spoils is kept too" {
-  // Keeping 4 leaves 2 halfway between two labels, and keeping 2 then does the same to 3.
-  expect Condensed.new(line("rrrrg"), gap).positions == [0, 2, 3, 4]
+  expect Condensed.new(line("rrrrg"), gap).positions == [0, 3, 4]
+}
+
+test "an example that's halfway between two labels is dropped only if the earlier one is its own" {
+  expect Condensed.new(line("rrg"), gap).positions == [0, 2]
+  expect Condensed.new(line("r") + line("..g") + line(".g"), gap).positions == [0, 1, 2]
 }
 
 test "nothing is dropped if every example is needed" {

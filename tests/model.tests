@@ -175,12 +175,8 @@ test "a condensed store only gets its reported conflicts wrong" (drawn: Drawn, r
       == if answer == example.label { [] } else { [decider] }
     expect apart(example.value, examples[decider].value, ruler) == 0.0
 
-    // Away from conflicts, it doesn't matter how ties are broken.
-    if examples.all(other => {
-      other.label == example.label or apart(example.value, other.value, ruler) > 0.0
-    }) {
-      ties = model_voters(example.value, store.examples, 1, ruler)
-      expect ties.all(at => store.examples[at].label == example.label)
-    }
+    kept = model_voters(example.value, store.examples, 1, ruler)[0]
+    expect store.classify(example.value).supporters.map(voter => voter.position)
+      == [store.positions[kept]]
   }
 }
