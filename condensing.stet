@@ -186,6 +186,7 @@ fn find_conflicts<L: Key>(rows: [List<Distance>], labels: [L]) -> List<Conflict>
 fn choose<L: Key>(rows: [List<Distance>], labels: [L]) -> List<Bool> {
   proved require is_square(rows, labels.size)
 
+  claim terminates
   claim result.size == rows.size
   claim every row in rows { is_settled(row, labels, result) }
 

@@ -74,6 +74,9 @@ pub spec fn has_most_votes<L: Exact + Equal>(label: L, ballots: [L]) -> Bool {
 
 // Returns the label that each voter votes for.
 pub fn ballots_of<T, L: Copy>(voters: [Neighbor], examples: [Example<T, L>]) -> List<L> {
+  claim result.size == voters.size
+  claim every at, voter in voters { identical(result[at], examples[voter.position].label) }
+
   voters.map(voter => examples[voter.position].label)
 }
 
