@@ -34,7 +34,7 @@ pub fn measure<T, L>(
   distance: fn(T, T) -> F64,
   from: Size? = none,
 ) -> List<Distance> fails InvalidDistance {
-  claim fails == examples.any(example => not (distance(value, example.value) >= 0.0))
+  claim succeeds == every example in examples { distance(value, example.value) >= 0.0 }
   claim if succeeds {
     result.size == examples.size
       and every to, example in examples { result[to] == distance(value, example.value) }
