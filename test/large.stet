@@ -1,0 +1,68 @@
+// Runs every call on 1,500 words under edit distance, which is well past the few hundred examples
+// that the package is meant for. Each word is a garbled copy of its label.
+import nearvote { Calibrated, Classifier, Condensed, Example }
+import random
+
+const words = ["station", "nation", "stallion", "relation", "rotation", "starling", "sterling"]
+
+fn edit_distance(a: Text, b: Text) -> F64 {
+  var costs = List.filled_by(b.size + 1, at => at)
+  for i, from in a.bytes {
+    var diagonal = replace(edit costs[0], i + 1)
+    for j, to in b.bytes {
+      cost = min(diagonal + Int(from != to), min(costs[j], costs[j + 1]) + 1)
+      diagonal = replace(edit costs[j + 1], cost)
+    }
+  }
+
+  F64(costs[b.size])
+}
+
+fn garbled(count: Size, edit rng: random.Rng) -> List<Example<Text, Text>> {
+  List.filled_by(count, _ => {
+    word = words[rng.below(words.size)]
+    var value = ""
+    for letter in word.chars {
+      if rng.chance(0.15) { continue }
+      value.push_char(if rng.chance(0.3) { Char(u8(rng.between('a', 'z'))) } else { letter })
+    }
+
+    Example<Text, Text> { value, label: word }
+  })
+}
+
+fn check(holds: Bool, rule: Str) {
+  if not holds { panic("expected that {rule}") }
+}
+
+fn main() {
+  var rng = random.new(1)
+  examples = garbled(1500, edit rng)
+  classifier = Classifier.new(examples, edit_distance)
+  correct = classifier.trials[classifier.neighborhood_size - 1].correct
+  check(classifier.suspects().size == examples.size - correct, "each miss is a suspect")
+
+  calibrated = Calibrated.new(classifier, garbled(1000, edit rng))
+  var covered = 0, offered = 0
+  for fresh in garbled(1000, edit rng) {
+    labels = calibrated.predict(fresh.value).labels(0.95)
+    covered += Int(labels.has(fresh.label))
+    offered += labels.size
+  }
+
+  // One standard deviation of the count is about 10.
+  check(920 <= covered <= 980, "about 95% are covered")
+  check(offered < 2000, "fewer than two labels are offered on average")
+
+  store = Condensed.new(examples, edit_distance)
+  check(store.examples.size < examples.size * 2 / 3, "the store shrinks")
+  for position, example in examples {
+    is_conflict = store.conflicts.any(conflict => conflict.position == position)
+    check((store.classify(example.value).label == example.label) != is_conflict, "labels are kept")
+  }
+
+  Console.print(
+    "size {classifier.neighborhood_size}, correct {correct}, covered {covered}, "
+      + "offered {offered}, kept {store.examples.size}, conflicts {store.conflicts.size}"
+  )
+}
