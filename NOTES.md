@@ -12,3 +12,17 @@
 5. For values like the calibration set's, the true label is offered at least as often as I asked for.
 6. A condensed store gives every original example its own label, except for the conflicts that it reports, and those are all at zero distance.
 7. A distance that's negative or not a number gets me a failure, and never a wrong answer.
+
+## Other rules that a user would notice
+- Each voter has one vote, however near it is.
+- Examples that are exactly as near as the last one in the neighborhood vote too, so a vote can have more voters than the neighborhood's size.
+- A tied vote goes to the label with the nearest voter, and then to the one whose voter is earlier in the list.
+- Of neighborhood sizes that score equally, the smallest is chosen.
+- Leaving an example out doesn't leave out its duplicates.
+- Training and condensing fail with `NoExamples` on an empty list. With one example, the size is 1, and there are no trials and no suspects.
+- A label's only example is always a suspect, if there are other examples.
+- Labels are offered by their share of the vote, and then by how near their nearest example is, relative to the nearest of any label.
+- A label that only the calibration set has can be offered, and counts as the most doubtful. An empty calibration set gets every label at any confidence above 0.
+- A confidence outside 0 to 1, or a `max_size` below 1, is the caller's mistake, and panics. `Confidence.of(x)` checks one from outside.
+- In a condensed store, the earlier of two equally near examples decides, so a caller who copies the examples out has to keep their order. The store isn't always the smallest possible.
+- If a distance puts an example above zero from itself, and that costs the example its label, condensing fails with `ApartFromItself`.
