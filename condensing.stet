@@ -70,6 +70,8 @@ pub fn Condensed.new(examples: [Example<T, L>], take distance: fn(T, T) -> F64) 
   positions = positions_of(is_kept)
   kept = positions.map(position => examples[position])
   store = Condensed { examples: kept, positions, conflicts, distance }
+
+  // The store answers each example as its nearest neighbor in the full list does.
   prove every position, example in examples {
     every at in 0..store.positions.size {
       if store.is_nearest(at, example.value) {
@@ -77,11 +79,6 @@ pub fn Condensed.new(examples: [Example<T, L>], take distance: fn(T, T) -> F64) 
       }
     }
   } by {
-    prove every other in 0..store.positions.size {
-      rows[position][store.positions[other]]
-        == store.apart(example.value, store.examples[other].value)
-    }
-
     nearest_kept_agrees(
       rows[position],
       labels,
@@ -244,8 +241,6 @@ fn positions_of(is_kept: [Bool]) -> List<Size> {
 
   var positions = List<Size>()
   for position, kept in is_kept {
-    invariant lists_kept(positions, is_kept[..position])
-
     if kept { positions.push(position) }
   }
 
