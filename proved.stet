@@ -3,6 +3,13 @@ import ./calibration { Confidence, Prediction }
 import ./condensing { Condensed, is_reported }
 import ./neighbors { Example }
 
+// A confidence is a share. If 90 were taken for one, its caller would silently get every label.
+pub fn check_confidence(number: F64) -> Confidence? {
+  claim (result is not none) == (0.0 <= number <= 1.0)
+
+  Confidence.of(number)
+}
+
 // Asking for higher confidence never removes a label from the offered set.
 pub proof fn more_confidence_keeps_labels(
   prediction: Prediction<Int>,
