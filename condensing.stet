@@ -97,7 +97,12 @@ pub fn Condensed.new(examples: [Example<T, L>], take distance: fn(T, T) -> F64) 
 pub fn Condensed.classify(self, value: T) -> Vote<L> fails InvalidDistance {
   claim if succeeds {
     any at in 0..@examples.size {
-      @is_nearest(at, value) and result.label == @examples[at].label
+      @is_nearest(at, value)
+        and result.label == @examples[at].label
+        and result.supporters.size == 1
+        and result.supporters[0].position == @positions[at]
+        and result.supporters[0].distance == @apart(value, @examples[at].value)
+        and result.dissenters.is_empty()
     }
   }
 

@@ -1,5 +1,5 @@
 // Compares the package, as a user sees it, with a slow model that calls none of its code.
-import nearvote { Calibrated, Classifier, Condensed, Example }
+import nearvote { Calibrated, Classifier, Condensed, Example, Neighbor, Vote }
 
 // There are few spots and labels, so that ties, duplicates and conflicts are common.
 type Spot = Int where 0 <= it <= 7
@@ -159,6 +159,20 @@ test "the true label is offered as often as was asked" (
   }
 
   expect misses * 100 <= pool.size * (100 - percent)
+}
+
+test "a condensed store answers with its nearest example, however far" (
+  drawn: Drawn,
+  ruler: Ruler,
+) {
+  store = Condensed.new(samples(drawn), apart(_, _, ruler))
+  for value in [-1_000_000, -1, 0, 1, 2, 3, 4, 5, 6, 7, 8, 50] {
+    at = model_voters(value, store.examples, 1, ruler)[0]
+    kept = store.examples[at]
+    nearest = Neighbor { position: store.positions[at], distance: apart(value, kept.value, ruler) }
+    expect store.classify(value)
+      == Vote { label: kept.label, supporters: [nearest], dissenters: [] }
+  }
 }
 
 test "a condensed store only gets its reported conflicts wrong" (drawn: Drawn, ruler: Ruler) {
