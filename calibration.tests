@@ -33,6 +33,19 @@ test "a confidence that the calibration set is too small for gets every label" {
   expect calibrated_on([]).predict(33).labels(0.01) == [:blue, :green, :red]
 }
 
+test "a label with more votes is offered before one with a nearer example" {
+  // The six voters are three reds, two greens and the blue that's right there.
+  prediction = Calibrated.new(Classifier.new(line("rrrgrrgrb"), gap), []).predict(8)
+  expect prediction.vote.share() == 0.5
+  expect prediction.labels(1.0) == [:red, :green, :blue]
+}
+
+test "equally doubtful labels are offered in the order that they first appear" {
+  examples = line("..r") + line("..r") + line("....b") + line("g")
+  expect Calibrated.new(Classifier.new(examples, gap), []).predict(2).labels(1.0)
+    == [:red, :blue, :green]
+}
+
 test "rounding doesn't move the boundary" {
   // As floats, 100 * 0.07 is more than 7.
   calibrated = calibrated_on(List.filled_by(99, at => {

@@ -3,9 +3,13 @@ import nearvote { Calibrated, Classifier, Condensed, Example, Neighbor, Vote }
 
 // There are few spots and labels, so that ties, duplicates and conflicts are common.
 type Spot = Int where 0 <= it <= 7
-type Color = red | green | blue
-type Sample = Example<Int, Color>
-type Drawn = List<(Spot, Color)> where 1 <= it.size <= 12
+type Label = Int where 0 <= it <= 2
+type Sample = Example<Int, Int>
+type Drawn = List<(Spot, Label)> where 1 <= it.size <= 12
+
+// With this many labels, a prediction has a long list of rivals.
+type AnyLabel = Int where 0 <= it <= 11
+type Varied = List<(Spot, AnyLabel)> where 1 <= it.size <= 20
 
 // `uphill` isn't symmetric, `coarse` puts different spots at zero distance, and `walled` is
 // infinite between some.
@@ -21,7 +25,9 @@ fn apart(a: Int, b: Int, ruler: Ruler) -> F64 {
   }
 }
 
-fn samples(drawn: [(Spot, Color)]) -> List<Sample> {
+fn samples(drawn: Drawn) -> List<Sample> { drawn.map(((value, label)) => Sample { value, label }) }
+
+fn varied_samples(drawn: Varied) -> List<Sample> {
   drawn.map(((value, label)) => Sample { value, label })
 }
 
@@ -40,11 +46,10 @@ fn model_voters(value: Int, examples: [Sample], size: Int, ruler: Ruler) -> List
     .sorted_by(position => away[position])
 }
 
-fn model_label(value: Int, examples: [Sample], size: Int, ruler: Ruler) -> Color {
+fn model_label(value: Int, examples: [Sample], size: Int, ruler: Ruler) -> Int {
   ballots = model_voters(value, examples, size, ruler).map(position => examples[position].label)
-  ballots.first_where(label => Color.all.all(other => {
-    ballots.count(ballot => ballot == other) <= ballots.count(ballot => ballot == label)
-  })) else panic("somebody votes")
+  votes = ballots.map(label => ballots.count(ballot => ballot == label))
+  ballots[votes.find(votes.max() else 0) else panic("somebody votes")]
 }
 
 // The positions of the examples that get another label once they're really removed from the list.
@@ -109,43 +114,71 @@ fn model_doubt(sample: Sample, examples: [Sample], size: Int, ruler: Ruler) -> (
   (against, if far == near { 1.0 } else { far / near })
 }
 
-test "the offered labels are those within the textbook threshold" (
-  drawn: Drawn,
-  drawn_apart: Drawn,
+// Expects the winner, and then each label that's within the textbook threshold, least doubtful
+// first.
+fn expect_offers(
+  examples: [Sample],
+  held_out: [Sample],
   ruler: Ruler,
-  percent: Percent,
+  values: [Int],
+  percents: [Int],
 ) {
-  examples = samples(drawn)
-  held_out = samples(drawn_apart)
   classifier = Classifier.new(examples, apart(_, _, ruler))
   size = classifier.neighborhood_size
   calibrated = Calibrated.new(classifier, held_out)
   doubts = held_out.map(sample => model_doubt(sample, examples, size, ruler)).sorted()
-  place = ((held_out.size + 1) * percent).ceil_div(100)
-  for value in -1..=8 {
+  var known = List<Int>()
+  for example in examples + held_out { _ = known.push_unique(example.label) }
+
+  for value in values {
     prediction = calibrated.predict(value)
-    offered = prediction.labels(F64(percent) / 100.0)
     expect prediction.vote == classifier.classify(value)
-    expect Set.of(offered).size == offered.size
-    for label in Color.all {
-      doubt = model_doubt(Sample { value, label }, examples, size, ruler)
-      is_known = (examples + held_out).any(example => example.label == label)
-      is_within = place > doubts.size or (place > 0 and doubt <= doubts[place - 1])
-      expect offered.has(label) == (label == prediction.vote.label or (is_known and is_within))
+
+    winner = model_label(value, examples, size, ruler)
+    rivals = known
+      .filter(label => label != winner)
+      .map(label => (label, model_doubt(Sample { value, label }, examples, size, ruler)))
+      .sorted_by(((_, doubt)) => doubt)
+    for percent in percents {
+      place = ((held_out.size + 1) * percent).ceil_div(100)
+      var expected: List<Int> = [winner]
+      for (label, doubt) in rivals {
+        if place > doubts.size or (place > 0 and doubt <= doubts[place - 1]) {
+          expected.push(label)
+        }
+      }
+
+      expect prediction.labels(F64(percent) / 100.0) == expected
     }
   }
 }
 
-// This needs no model and no luck. If any example of a pool is equally likely to be the new one,
-// and the rest calibrate, then the chance of a miss is just the share of the pool that's missed.
-test "the true label is offered as often as was asked" (
+const spots_and_beyond = [-1, 0, 1, 2, 3, 4, 5, 6, 7, 8]
+
+test "the offered labels are those within the textbook threshold, in order" (
   drawn: Drawn,
-  drawn_pool: Drawn,
+  held_out: Drawn,
   ruler: Ruler,
   percent: Percent,
 ) {
-  examples = samples(drawn)
-  pool = samples(drawn_pool)
+  expect_offers(samples(drawn), samples(held_out), ruler, spots_and_beyond, [percent])
+}
+
+test "the offered labels are exact with a dozen labels too" (
+  drawn: Varied,
+  held_out: Varied,
+  ruler: Ruler,
+  percent: Percent,
+) {
+  expect_offers(varied_samples(drawn), varied_samples(held_out), ruler, spots_and_beyond, [
+    percent,
+    100,
+  ])
+}
+
+// This needs no model and no luck. If any example of a pool is equally likely to be the new one,
+// and the rest calibrate, then the chance of a miss is just the share of the pool that's missed.
+fn expect_coverage(examples: [Sample], pool: [Sample], ruler: Ruler, percent: Percent) {
   classifier = Classifier.new(examples, apart(_, _, ruler))
   var misses = 0
   for position, sample in pool {
@@ -159,6 +192,24 @@ test "the true label is offered as often as was asked" (
   }
 
   expect misses * 100 <= pool.size * (100 - percent)
+}
+
+test "the true label is offered as often as was asked" (
+  drawn: Drawn,
+  pool: Drawn,
+  ruler: Ruler,
+  percent: Percent,
+) {
+  expect_coverage(samples(drawn), samples(pool), ruler, percent)
+}
+
+test "the true label is offered as often with a dozen labels" (
+  drawn: Varied,
+  pool: Varied,
+  ruler: Ruler,
+  percent: Percent,
+) {
+  expect_coverage(varied_samples(drawn), varied_samples(pool), ruler, percent)
 }
 
 test "a condensed store answers with its nearest example, however far" (
