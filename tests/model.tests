@@ -1,5 +1,6 @@
 // Compares the package, as a user sees it, with a slow model that calls none of its code.
-import nearvote { Calibrated, Classifier, Condensed, Example, Neighbor, Vote }
+import nearvote { Calibrated, Classifier, Condensed, Example, Neighbor, Suspect, Vote }
+import random
 
 // There are few spots and labels, so that ties, duplicates and conflicts are common.
 type Spot = Int where 0 <= it <= 7
@@ -72,34 +73,59 @@ test "each size is scored as the model does, and the best is kept" (drawn: Drawn
   expect classifier.neighborhood_size == 1 + (correct.find(correct.max() else 0) else 0)
 }
 
-test "the vote and its voters are the model's" (drawn: Drawn, ruler: Ruler) {
-  examples = samples(drawn)
-  classifier = Classifier.new(examples, apart(_, _, ruler))
-  for value in -1..=8 {
-    vote = classifier.classify(value)
-    voters = model_voters(value, examples, classifier.neighborhood_size, ruler)
-    expect vote.label == model_label(value, examples, classifier.neighborhood_size, ruler)
-    expect vote.supporters.map(voter => voter.position)
-      == voters.filter(position => examples[position].label == vote.label)
-    expect vote.dissenters.map(voter => voter.position)
-      == voters.filter(position => examples[position].label != vote.label)
-    expect (vote.supporters + vote.dissenters).all(voter => {
-      voter.distance == apart(value, examples[voter.position].value, ruler)
-    })
+// The vote that the model holds on a value. An example that's left out is really removed, so the
+// positions of those after it have to be moved back up.
+fn model_vote(
+  value: Int,
+  all: [Sample],
+  size: Int,
+  ruler: Ruler,
+  left_out: Int? = none,
+) -> Vote<Int> {
+  examples = if left_out is some(position) { without(all, position) } else { copy all }
+  label = model_label(value, examples, size, ruler)
+  voters = model_voters(value, examples, size, ruler)
+    .map(at => at + Int(left_out is some(removed) and at >= removed))
+    .map(position => Neighbor { position, distance: apart(value, all[position].value, ruler) })
+  Vote {
+    label,
+    supporters: voters.filter(voter => all[voter.position].label == label),
+    dissenters: voters.filter(voter => all[voter.position].label != label),
   }
 }
 
-test "the suspects are the examples that the model outvotes" (drawn: Drawn, ruler: Ruler) {
-  examples = samples(drawn)
+const spots_and_beyond = [-1, 0, 1, 2, 3, 4, 5, 6, 7, 8]
+
+fn expect_votes(examples: [Sample], ruler: Ruler, values: [Int]) {
+  classifier = Classifier.new(examples, apart(_, _, ruler))
+  for value in values {
+    expect classifier.classify(value)
+      == model_vote(value, examples, classifier.neighborhood_size, ruler)
+  }
+}
+
+test "the vote and its voters are the model's" (drawn: Drawn, ruler: Ruler) {
+  expect_votes(samples(drawn), ruler, spots_and_beyond)
+}
+
+fn expect_suspects(examples: [Sample], ruler: Ruler) {
   classifier = Classifier.new(examples, apart(_, _, ruler))
   size = classifier.neighborhood_size
-  suspects = classifier.suspects()
-  expect suspects.map(suspect => suspect.position).sorted() == model_mistakes(examples, size, ruler)
-  expect suspects.map(suspect => -suspect.vote.share()).is_sorted()
-  for suspect in suspects {
-    others = without(examples, suspect.position)
-    expect suspect.vote.label == model_label(examples[suspect.position].value, others, size, ruler)
-  }
+  expected = model_mistakes(examples, size, ruler)
+    .map(position => Suspect {
+      position,
+      vote: model_vote(examples[position].value, examples, size, ruler, left_out: position),
+    })
+    .sorted_by(suspect => {
+      against = suspect.vote.dissenters.size
+      F64(against) / F64(against + suspect.vote.supporters.size)
+    })
+
+  expect classifier.suspects() == expected
+}
+
+test "the suspects are the examples that the model outvotes" (drawn: Drawn, ruler: Ruler) {
+  expect_suspects(samples(drawn), ruler)
 }
 
 type Percent = Int where 0 <= it <= 100
@@ -152,8 +178,6 @@ fn expect_offers(
     }
   }
 }
-
-const spots_and_beyond = [-1, 0, 1, 2, 3, 4, 5, 6, 7, 8]
 
 test "the offered labels are those within the textbook threshold, in order" (
   drawn: Drawn,
@@ -244,4 +268,52 @@ test "a condensed store only gets its reported conflicts wrong" (drawn: Drawn, r
     expect store.classify(example.value).supporters.map(voter => voter.position)
       == [store.positions[kept]]
   }
+}
+
+// Generated lists are too short for a large neighborhood, so the tests below are at the real size.
+// The line has a stretch for each label, but most labels are random, so it takes many voters to
+// find the right one.
+fn noisy_samples(count: Size, labels: Size, seed: u64) -> List<Sample> {
+  var rng = random.new(seed)
+  List.filled_by(count, _ => {
+    value = rng.below(1000)
+    Sample { value, label: if rng.chance(0.3) { value * labels / 1000 } else { rng.below(labels) } }
+  })
+}
+
+fn crowd() -> List<Sample> {
+  examples = noisy_samples(250, 2, seed: 2)
+  expect Classifier.new(examples, apart(_, _, :plain)).neighborhood_size >= 50
+  examples
+}
+
+const along_the_line = [-40, 0, 137, 333, 480, 499, 500, 520, 777, 999, 1500]
+
+test "large neighborhoods are scored as the model does" {
+  examples = crowd()
+  classifier = Classifier.new(examples, apart(_, _, :plain))
+  correct = classifier.trials.map(trial => trial.correct)
+  expect correct.size == 249
+  expect classifier.neighborhood_size == 1 + (correct.find(correct.max() else 0) else 0)
+  for size in [12, classifier.neighborhood_size, 249] {
+    expect correct[size - 1] == 250 - model_mistakes(examples, size, :plain).size
+  }
+}
+
+test "a large neighborhood votes as the model does" {
+  expect_votes(crowd(), :plain, along_the_line)
+}
+
+test "a large neighborhood finds the model's suspects" { expect_suspects(crowd(), :plain) }
+
+test "a large neighborhood offers the model's labels, of two or of forty" {
+  percents = List.filled_by(101, percent => percent)
+  expect_offers(crowd(), noisy_samples(150, 2, seed: 100), :plain, along_the_line, percents)
+  expect_offers(
+    noisy_samples(250, 40, seed: 101),
+    noisy_samples(150, 40, seed: 102),
+    :plain,
+    along_the_line,
+    percents,
+  )
 }
