@@ -52,7 +52,8 @@ pub fn measure<T, L>(
 // Lists every example but the one that's left out, nearest first. Those that are equally near stay
 // in their order. Leaving out goes by position, so an example's duplicates are still listed.
 pub fn rank(distances: [Distance], left_out: Size? = none) -> List<Neighbor> {
-  claim is_nearest_first(result)
+  claim is_nearest_first(result) and is_in_order(result)
+  claim is_permutation(result.map(neighbor => neighbor.position), all_but(left_out, distances.size))
   claim result.size == distances.size - Int(left_out is some(skipped) and skipped < distances.size)
   claim every neighbor in result {
     neighbor.position != left_out
@@ -66,6 +67,12 @@ pub fn rank(distances: [Distance], left_out: Size? = none) -> List<Neighbor> {
 
   var ranking = List<Neighbor>()
   for position, distance in distances {
+    invariant ranking.map(neighbor => neighbor.position) == all_but(left_out, position)
+    invariant every later in 0..ranking.size {
+      ranking[later].position < position
+        and every earlier in 0..later { ranking[earlier].position < ranking[later].position }
+    }
+
     if position != left_out { ranking.push(Neighbor { position, distance }) }
   }
 
@@ -77,4 +84,18 @@ pub spec fn is_nearest_first(ranking: [Neighbor]) -> Bool {
   every later in 0..ranking.size {
     every earlier in 0..later { ranking[earlier].distance <= ranking[later].distance }
   }
+}
+
+// Nearest first, and of two that are equally near, the earlier example first. So none is repeated.
+pub spec fn is_in_order(neighbors: [Neighbor]) -> Bool {
+  every later, second in neighbors {
+    every first in neighbors[..later] {
+      first.distance < second.distance
+        or (first.distance == second.distance and first.position < second.position)
+    }
+  }
+}
+
+pub spec fn all_but(left_out: Int?, count: Int) -> List<Int> {
+  range_list(0, count).filter(position => position != left_out)
 }

@@ -42,9 +42,28 @@ fn Standing.beats(self, other: Standing) -> Bool {
 pub fn leaders<L: Key + Copy + Owned>(ballots: [L]) -> List<L> {
   claim result.size == ballots.size
   claim every last, leader in result { has_most_votes(leader, ballots[..last + 1]) }
+  claim every last, leader in result { leads(leader, ballots[..last + 1]) }
 
   var standings = Map<L, Standing>(), found = List<L>(), best = Standing { votes: 0, arrival: 0 }
+  spec var firsts = List<Int>()  // Where each label's first ballot is, in order of arrival.
   for done, label in ballots {
+    invariant firsts.size == standings.size
+    invariant every later, first in firsts {
+      0 <= first < done and every earlier in 0..later { firsts[earlier] < first }
+    }
+
+    invariant every other, standing in standings {
+      standing.arrival < firsts.size and ballots[firsts[standing.arrival]] == other
+    }
+
+    invariant every at in 0..done {
+      standings.get(ballots[at]) is some(standing)
+        and firsts[standing.arrival] <= at
+        and not standing.beats(best)
+    }
+
+    invariant done == 0 or standings.get(found[done - 1]) == some(best)
+    invariant every last, leader in found { leads(leader, ballots[..last + 1]) }
     invariant found.size == done
     invariant every other: L {
       (standings.get(other)?.votes else 0) == ballots[..done].count_of(other)
@@ -54,6 +73,7 @@ pub fn leaders<L: Key + Copy + Owned>(ballots: [L]) -> List<L> {
     invariant best.votes == if done == 0 { 0 } else { ballots[..done].count_of(found[done - 1]) }
     invariant every last, leader in found { has_most_votes(leader, ballots[..last + 1]) }
 
+    spec firsts = if standings.has(label) { firsts } else { firsts + [done] }
     var standing = standings.get(label) else Standing { votes: 0, arrival: standings.size }
     standing.votes += 1
     standings[label] = standing
@@ -63,6 +83,8 @@ pub fn leaders<L: Key + Copy + Owned>(ballots: [L]) -> List<L> {
     } else {
       found.push(found[done - 1])
     }
+
+    prove leads_from(firsts[best.arrival], ballots[..done + 1])
   }
 
   found
@@ -70,6 +92,18 @@ pub fn leaders<L: Key + Copy + Owned>(ballots: [L]) -> List<L> {
 
 pub spec fn has_most_votes<L: Exact + Equal>(label: L, ballots: [L]) -> Bool {
   every other in ballots { ballots.count_of(other) <= ballots.count_of(label) }
+}
+
+// No label has more votes than this one, and none that has as many got a vote before it did.
+pub spec fn leads<L: Exact + Equal>(label: L, ballots: [L]) -> Bool {
+  any first, ballot in ballots { ballot == label and leads_from(first, ballots) }
+}
+
+spec fn leads_from<L: Exact + Equal>(first: Int, ballots: [L]) -> Bool {
+  0 <= first < ballots.size and every at, other in ballots {
+    ballots.count_of(other) < ballots.count_of(ballots[first])
+      or (ballots.count_of(other) == ballots.count_of(ballots[first]) and first <= at)
+  }
 }
 
 // Returns the label that each voter votes for.
