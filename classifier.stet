@@ -1,5 +1,6 @@
 // A classifier, which evaluates itself by leaving out each of its examples in turn.
 import ./neighbors { Example, InvalidDistance, Neighbor, NoExamples, measure, rank }
+import ./poll { Poll, poll_on, vote_is_outcome }
 import ./voting { Vote, ballots_of, hold_vote, leaders, voter_count }
 
 pub type NeighborhoodSize = Size where it >= 1
@@ -42,11 +43,20 @@ pub fn Classifier.new(
 
 // Returns the label that the nearest examples vote for, and who voted which way.
 pub fn Classifier.classify(self, value: T) -> Vote<L> fails InvalidDistance {
-  hold_vote(@ranking(value), @neighborhood_size, @examples)
+  claim succeeds == @poll(value).is_measurable()
+  claim if succeeds { @poll(value).is_outcome(result) }
+
+  ranking = @ranking(value)
+  vote = hold_vote(ranking, @neighborhood_size, @examples)
+  proof vote_is_outcome(@poll(value), ranking, @examples, vote)
+  vote
 }
 
 // Lists every example, nearest to the value first. `from` is only for a failure to report.
 internal fn Classifier.ranking(self, value: T, from: Size? = none) -> List<Neighbor> {
+  claim succeeds == @poll(value).is_measurable()
+  claim if succeeds { @poll(value).is_ranked(result) }
+
   rank(measure(value, @examples, @distance, from))
 }
 
@@ -134,4 +144,9 @@ spec fn is_best(size: Int, trials: [Trial]) -> Bool {
       trial.correct < best.correct or (trial.correct == best.correct and trial.size >= size)
     }
   }
+}
+
+// The poll on a value, with the neighborhood size that was chosen.
+internal spec fn Classifier.poll(self, value: T) -> Poll<L> {
+  poll_on(value, @examples, @distance, @neighborhood_size, none)
 }

@@ -37,7 +37,7 @@ pub fn measure<T, L>(
   claim succeeds == every example in examples { distance(value, example.value) >= 0.0 }
   claim if succeeds {
     result.size == examples.size
-      and every to, example in examples { result[to] == distance(value, example.value) }
+      and every to, example in examples { identical(result[to], distance(value, example.value)) }
   }
 
   var distances = List<Distance>()

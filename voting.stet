@@ -124,6 +124,7 @@ pub fn hold_vote<T, L: Key + Copy + Owned>(
 
   spec nearest = ranking[..voter_count(ranking, size)]
   claim has_most_votes(result.label, ballots_of(nearest, examples))
+  claim leads(result.label, nearest.map(voter => examples[voter.position].label))
   claim identical(
     result.supporters,
     nearest.filter(voter => examples[voter.position].label == result.label),

@@ -1,0 +1,86 @@
+// What a vote has to come to, for the claims on the public calls. None of this is ever run. It
+// neither sorts nor calls the code that it judges, and has to stay that way.
+
+part proofs/poll
+
+import ./neighbors { Example, Neighbor, all_but, is_in_order }
+import ./voting { Vote, hold_vote, leads, voter_count }
+
+// The question that's put to the examples: how far each one is from some value, what its label is,
+// how large the neighborhood is, and which example, if any, is being evaluated.
+pub spec data Poll<L> { distances: List<F64>, labels: List<L>, size: Int, left_out: Int? }
+
+pub spec fn poll_on<T, L>(
+  value: T,
+  examples: [Example<T, L>],
+  distance: fn(T, T) -> F64,
+  size: Int,
+  left_out: Int?,
+) -> Poll<L> {
+  Poll {
+    distances: examples.map(example => distance(value, example.value)),
+    labels: examples.map(example => example.label),
+    size,
+    left_out,
+  }
+}
+
+// No distance is negative or a NaN.
+pub spec fn Poll.is_measurable(self) -> Bool {
+  every distance in @distances { distance >= 0.0 }
+}
+
+// Every example but the one that's left out.
+pub spec fn Poll.candidates(self) -> List<Int> { all_but(@left_out, @distances.size) }
+
+pub spec fn Poll.away(self, position: Int) -> F64 { @distances.get(position) else 0.0 }
+
+// An example votes if fewer than `size` others are strictly nearer, unless it's left out.
+pub spec fn Poll.is_voter(self, position: Int) -> Bool {
+  0 <= position < @distances.size
+    and position != @left_out
+    and @candidates().count(other => @away(other) < @away(position)) < @size
+}
+
+pub spec fn Poll.has_label<L: Equal>(self, position: Int, label: L) -> Bool {
+  0 <= position < @labels.size and @labels[position] == label
+}
+
+pub spec fn Poll.votes_for<L: Equal>(self, label: L) -> Int {
+  @candidates().count(position => @is_voter(position) and @has_label(position, label))
+}
+
+// The winner has the most votes. A tie goes to the nearest voter, and then to the earliest.
+pub spec fn Poll.is_winner<L: Equal>(self, label: L) -> Bool {
+  any first in 0..@labels.size {
+    @is_voter(first) and @labels[first] == label and every position, other in @labels {
+      if @is_voter(position) {
+        @votes_for(other) < @votes_for(label)
+          or (@votes_for(other) == @votes_for(label)
+            and (@away(first) < @away(position)
+              or (@away(first) == @away(position) and first <= position)))
+      }
+    }
+  }
+}
+
+// The vote names the winner, and lists each voter once, on its own side and at its true distance.
+pub spec fn Poll.is_outcome<L: Equal>(self, vote: Vote<L>) -> Bool {
+  @is_winner(vote.label)
+    and @lists_side(vote.supporters, vote.label, true)
+    and @lists_side(vote.dissenters, vote.label, false)
+}
+
+pub spec fn Poll.lists_side<L: Equal>(self, side: [Neighbor], label: L, agrees: Bool) -> Bool {
+  is_in_order(side)
+    and (every voter in side {
+      @is_voter(voter.position)
+        and @has_label(voter.position, label) == agrees
+        and voter.distance == @away(voter.position)
+    })
+    and every position in 0..@labels.size {
+      if @is_voter(position) and @has_label(position, label) == agrees {
+        any voter in side { voter.position == position }
+      }
+    }
+}

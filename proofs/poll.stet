@@ -1,0 +1,170 @@
+// Why sorting the examples, and counting the ballots of the first few, gives a poll's outcome.
+
+part of poll
+
+// The ranking has each candidate once, at its true distance, nearest first.
+pub spec fn Poll.is_ranked(self, ranking: [Neighbor]) -> Bool {
+  @labels.size == @distances.size
+    and is_in_order(ranking)
+    and is_permutation(ranking.map(neighbor => neighbor.position), @candidates())
+    and (every neighbor in ranking {
+      neighbor.position < @distances.size
+        and neighbor.position != @left_out
+        and neighbor.distance == @away(neighbor.position)
+    })
+    and every position in 0..@distances.size {
+      position == @left_out or any neighbor in ranking { neighbor.position == position }
+    }
+}
+
+// The first `count` of the ranking are the poll's voters.
+pub spec fn Poll.is_cut(self, ranking: [Neighbor], count: Int) -> Bool {
+  @is_ranked(ranking) and 1 <= @size <= count <= ranking.size and every place, neighbor in ranking {
+    (place < count) == (neighbor.distance <= ranking[@size - 1].distance)
+  }
+}
+
+proof fn count_by_rank<L>(poll: Poll<L>, ranking: [Neighbor], test: fn(Int) -> Bool) {
+  require poll.is_ranked(ranking)
+
+  claim poll.candidates().count(test) == ranking.count(neighbor => test(neighbor.position))
+
+  count_in_any_order(ranking.map(neighbor => neighbor.position), poll.candidates(), test)
+}
+
+proof fn count_in_any_order(a: [Int], b: [Int], test: fn(Int) -> Bool) {
+  require is_permutation(a, b)
+
+  claim a.count(test) == b.count(test)
+
+  permutation_filter(a, b, test)
+  permutation_size(a.filter(test), b.filter(test))
+}
+
+proof fn count_within(ranking: [Neighbor], end: Int, test: fn(Neighbor) -> Bool) {
+  require 0 <= end <= ranking.size
+
+  claim if every place in end..ranking.size { not test(ranking[place]) } {
+    ranking.count(test) == ranking[..end].count(test) <= end
+  }
+
+  claim if every place in 0..end { test(ranking[place]) } { ranking.count(test) >= end }
+}
+
+pub proof fn voters_come_first<L>(poll: Poll<L>, ranking: [Neighbor], count: Int) {
+  require poll.is_cut(ranking, count)
+
+  claim every place, neighbor in ranking {
+    poll.is_voter(neighbor.position) == (place < count)
+  } by {
+    count_by_rank(poll, ranking, other => poll.away(other) < poll.away(neighbor.position))
+    count_within(
+      ranking,
+      poll.size - 1,
+      other => poll.away(other.position) < poll.away(neighbor.position),
+    )
+    count_within(
+      ranking,
+      poll.size,
+      other => poll.away(other.position) < poll.away(neighbor.position),
+    )
+  }
+}
+
+pub spec fn Poll.is_cast(self, ranking: [Neighbor], ballots: [L]) -> Bool {
+  @is_cut(ranking, ballots.size)
+    and every place, ballot in ballots { identical(ballot, @labels[ranking[place].position]) }
+}
+
+proof fn ballots_are_votes<L: Equal>(poll: Poll<L>, ranking: [Neighbor], ballots: [L], label: L) {
+  require poll.is_cast(ranking, ballots)
+
+  claim poll.votes_for(label) == ballots.count_of(label)
+
+  voters_come_first(poll, ranking, ballots.size)
+  count_by_rank(
+    poll,
+    ranking,
+    position => poll.is_voter(position) and poll.has_label(position, label),
+  )
+  count_within(
+    ranking,
+    ballots.size,
+    voter => poll.is_voter(voter.position) and poll.has_label(voter.position, label),
+  )
+  prove every end in 0..=ballots.size {
+    ranking[..end].count(
+      voter => poll.is_voter(voter.position) and poll.has_label(voter.position, label)
+    ) == ballots[..end].count_of(label)
+  }
+}
+
+pub proof fn leader_wins<L: Equal>(poll: Poll<L>, ranking: [Neighbor], ballots: [L], label: L) {
+  require poll.is_cast(ranking, ballots), leads(label, ballots)
+
+  claim poll.is_winner(label)
+
+  voters_come_first(poll, ranking, ballots.size)
+  prove every ballot in ballots { poll.votes_for(ballot) == ballots.count_of(ballot) } by {
+    ballots_are_votes(poll, ranking, ballots, ballot)
+  }
+}
+
+pub proof fn one_winner<L: Equal>(poll: Poll<L>, a: L, b: L) {
+  require poll.is_winner(a)
+
+  claim poll.is_winner(b) == (a == b)
+}
+
+pub proof fn sides_are_listed<L: Equal>(
+  poll: Poll<L>,
+  ranking: [Neighbor],
+  count: Int,
+  label: L,
+  agrees: Bool,
+) {
+  require poll.is_cut(ranking, count)
+
+  claim poll.lists_side(
+    ranking[..count].filter(voter => poll.has_label(voter.position, label) == agrees),
+    label,
+    agrees,
+  )
+
+  voters_come_first(poll, ranking, count)
+}
+
+pub proof fn vote_is_outcome<T, L: Key + Copy + Owned>(
+  poll: Poll<L>,
+  ranking: [Neighbor],
+  examples: [Example<T, L>],
+  vote: Vote<L>,
+) {
+  require poll.is_ranked(ranking), 1 <= poll.size <= ranking.size
+  require identical(poll.labels, examples.map(example => example.label))
+  require hold_vote(ranking, poll.size, examples) returns _
+  require identical(vote, hold_vote(ranking, poll.size, examples))
+
+  claim poll.is_outcome(vote)
+
+  count = voter_count(ranking, poll.size)
+  prove poll.is_cut(ranking, count)
+  leader_wins(
+    poll,
+    ranking,
+    ranking[..count].map(voter => examples[voter.position].label),
+    vote.label,
+  )
+  sides_are_listed(poll, ranking, count, vote.label, true)
+  sides_are_listed(poll, ranking, count, vote.label, false)
+  filter_same(
+    ranking[..count],
+    voter => examples[voter.position].label == vote.label,
+    voter => poll.has_label(voter.position, vote.label) == true,
+  )
+  filter_same(
+    ranking[..count],
+    voter => examples[voter.position].label != vote.label,
+    voter => poll.has_label(voter.position, vote.label) == false,
+  )
+}
