@@ -1,6 +1,6 @@
 // A classifier, which evaluates itself by leaving out each of its examples in turn.
 import ./neighbors { Example, InvalidDistance, Neighbor, NoExamples, measure, rank }
-import ./poll { Poll, poll_on, vote_is_outcome }
+import ./poll { Poll, all_measurable, one_winner, poll_on, poll_without, vote_is_outcome }
 import ./voting { Vote, ballots_of, hold_vote, leaders, voter_count }
 
 pub type NeighborhoodSize = Size where it >= 1
@@ -72,12 +72,38 @@ pub fn Classifier.suspects(self) -> List<Suspect<L>> fails InvalidDistance {
     }
   }
 
+  claim succeeds == (@examples.size == 1 or all_measurable(@examples, @distance))
+  claim if succeeds {
+    every suspect in result { @poll_of_others(suspect.position).is_outcome(suspect.vote) }
+  }
+
+  // Each example that the others outvote is listed once, and no other is.
+  claim if succeeds and @examples.size > 1 {
+    every position, example in @examples {
+      result.count(suspect => suspect.position == position)
+        == Int(not @poll_of_others(position).is_winner(example.label))
+    }
+  }
+
   // An only example has nobody to vote on it.
   if @examples.size == 1 { return [] }
 
   var suspects = List<Suspect<L>>()
   for position, example in @examples {
-    vote = hold_vote(rank_others(position, @examples, @distance), @neighborhood_size, @examples)
+    invariant every done in 0..position { @poll_of_others(done).is_measurable() }
+    invariant every suspect in suspects {
+      suspect.position < position and @poll_of_others(suspect.position).is_outcome(suspect.vote)
+    }
+
+    invariant every done in 0..@examples.size {
+      suspects.count(suspect => suspect.position == done)
+        == Int(done < position and not @poll_of_others(done).is_winner(@examples[done].label))
+    }
+
+    others = rank_others(position, @examples, @distance)
+    vote = hold_vote(others, @neighborhood_size, @examples)
+    proof vote_is_outcome(@poll_of_others(position), others, @examples, vote)
+    proof one_winner(@poll_of_others(position), vote.label, example.label)
     if vote.label != example.label { suspects.push(Suspect { position, vote }) }
   }
 
@@ -91,8 +117,16 @@ fn rank_others<T, L>(
   examples: [Example<T, L>],
   distance: fn(T, T) -> F64,
 ) -> List<Neighbor> {
+  require position < examples.size
+
   claim if succeeds {
     every neighbor in result { neighbor.position != position }
+  }
+
+  claim succeeds == poll_without(position, examples, distance, 1).is_measurable()
+  claim if succeeds {
+    poll_without(position, examples, distance, 1).is_ranked(result)
+      and result.size == examples.size - 1
   }
 
   rank(measure(examples[position].value, examples, distance, from: position), left_out: position)
@@ -149,4 +183,10 @@ spec fn is_best(size: Int, trials: [Trial]) -> Bool {
 // The poll on a value, with the neighborhood size that was chosen.
 internal spec fn Classifier.poll(self, value: T) -> Poll<L> {
   poll_on(value, @examples, @distance, @neighborhood_size, none)
+}
+
+spec fn Classifier.poll_of_others(self, position: Int) -> Poll<L> {
+  require 0 <= position < @examples.size
+
+  poll_without(position, @examples, @distance, @neighborhood_size)
 }

@@ -25,6 +25,25 @@ pub spec fn poll_on<T, L>(
   }
 }
 
+// The poll of the other examples on the one at `position`.
+pub spec fn poll_without<T, L>(
+  position: Int,
+  examples: [Example<T, L>],
+  distance: fn(T, T) -> F64,
+  size: Int,
+) -> Poll<L> {
+  require 0 <= position < examples.size
+
+  poll_on(examples[position].value, examples, distance, size, position)
+}
+
+// No distance from one example to another, or to itself, is negative or a NaN.
+pub spec fn all_measurable<T, L>(examples: [Example<T, L>], distance: fn(T, T) -> F64) -> Bool {
+  every position in 0..examples.size {
+    poll_without(position, examples, distance, 1).is_measurable()
+  }
+}
+
 // No distance is negative or a NaN.
 pub spec fn Poll.is_measurable(self) -> Bool {
   every distance in @distances { distance >= 0.0 }
