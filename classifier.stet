@@ -1,7 +1,13 @@
 // A classifier, which evaluates itself by leaving out each of its examples in turn.
-import ./neighbors { Example, InvalidDistance, Neighbor, NoExamples, measure, rank }
-import ./poll { Poll, all_measurable, one_winner, poll_on, poll_without, vote_is_outcome }
-import ./voting { Vote, ballots_of, hold_vote, leaders, voter_count }
+import ./neighbors {
+  Example, InvalidDistance, Neighbor, NoExamples, is_nearest_first, measure, rank,
+}
+import ./poll {
+  Poll, all_measurable, leader_is_winner, one_winner, poll_on, poll_without, vote_is_outcome,
+}
+import ./voting {
+  Vote, ballots_cast, ballots_of, hold_vote, leaders, leads, same_voters, voter_count,
+}
 
 pub type NeighborhoodSize = Size where it >= 1
 
@@ -29,7 +35,17 @@ pub fn Classifier.new(
   take distance: fn(T, T) -> F64,
   max_size: NeighborhoodSize? = none,
 ) -> Classifier<T, L> fails NoExamples | InvalidDistance {
+  claim (fails NoExamples) == (old examples).is_empty()
+  claim (fails InvalidDistance) == not all_measurable(old examples, old distance)
   claim if succeeds { identical(result.examples, old examples) }
+  claim if succeeds {
+    every at, trial in result.trials {
+      trial.size == at + 1
+        and trial.correct
+          == score(trial.size, result.examples.size, result.examples, result.distance)
+    }
+  }
+
   claim if succeeds and result.examples.size > 1 {
     result.trials.size == min(result.examples.size - 1, max_size else result.examples.size)
       and is_best(result.neighborhood_size, result.trials)
@@ -137,13 +153,43 @@ fn try_sizes<T, L: Owned + Copy + Key>(
   distance: fn(T, T) -> F64,
   max_size: Size,
 ) -> List<Trial> {
+  require max_size < examples.size
+
   claim if succeeds {
     result.size == max_size and every at, trial in result { trial.size == at + 1 }
   }
 
+  claim succeeds == all_measurable(examples, distance)
+  claim if succeeds {
+    every trial in result {
+      trial.correct == score(trial.size, examples.size, examples, distance)
+    }
+  }
+
   var trials = List.filled_by(max_size, at => Trial { size: at + 1, correct: 0 })
   for position in 0..examples.size {
-    score_example(edit trials, position, rank_others(position, examples, distance), examples)
+    invariant trials.size == max_size and every at, trial in trials {
+      trial.size == at + 1 and trial.correct == score(at + 1, position, examples, distance)
+    }
+
+    invariant every done in 0..position {
+      poll_without(done, examples, distance, 1).is_measurable()
+    }
+
+    others = rank_others(position, examples, distance)
+    spec before = trials
+    score_example(edit trials, position, others, examples)
+    prove every at, trial in trials {
+      trial.correct
+        == before[at].correct + Int(gets_own_label(position, at + 1, examples, distance))
+    } by {
+      leader_is_winner(
+        poll_without(position, examples, distance, at + 1),
+        others,
+        examples,
+        examples[position].label,
+      )
+    }
   }
 
   trials
@@ -158,17 +204,61 @@ fn score_example<T, L: Owned + Copy + Key>(
 ) {
   proved require every neighbor in others { neighbor.position != position }
 
+  proved require position < examples.size,
+    every neighbor in others { neighbor.position < examples.size }
+  proved require is_nearest_first(others) and trials.size <= others.size
+  proved require every at, trial in trials { trial.size == at + 1 }
+
+  claim trials.size == (old trials).size and every at, trial in trials {
+    trial.size == at + 1
+      and trial.correct
+        == (old trials)[at].correct
+          + Int(leads(examples[position].label, ballots_cast(others, at + 1, examples)))
+  }
+
   winners = leaders(ballots_of(others, examples))
   var voters: Size = 0
-  for edit trial in trials {
+  for done, edit trial in trials {
+    invariant voters == if done == 0 { 0 } else { voter_count(others, done) }
+
+    proof if done > 0 { same_voters(others, done, done + 1) }
+
     // Sizes that end within one run of ties have the same voters, so the run is only read once.
     if voters < trial.size { voters = voter_count(others, trial.size) }
+    prove voters == voter_count(others, done + 1)
+    prove identical(
+      ballots_of(others, examples)[..voters],
+      ballots_cast(others, done + 1, examples),
+    )
+    prove leads(winners[voters - 1], ballots_cast(others, done + 1, examples))
+    prove (winners[voters - 1] == examples[position].label)
+      == leads(examples[position].label, ballots_cast(others, done + 1, examples))
     if winners[voters - 1] == examples[position].label { trial.correct += 1 }
   }
 }
 
 fn best_size(trials: [Trial]) -> NeighborhoodSize {
   trials.max_by(trial => (trial.correct, -trial.size))?.size else 1
+}
+
+// How many of the first `count` examples get their own label from a poll of all the others.
+spec fn score<T, L: Equal>(
+  size: Int,
+  count: Int,
+  examples: [Example<T, L>],
+  distance: fn(T, T) -> F64,
+) -> Int {
+  range_list(0, count).count(position => gets_own_label(position, size, examples, distance))
+}
+
+spec fn gets_own_label<T, L: Equal>(
+  position: Int,
+  size: Int,
+  examples: [Example<T, L>],
+  distance: fn(T, T) -> F64,
+) -> Bool {
+  0 <= position < examples.size
+    and poll_without(position, examples, distance, size).is_winner(examples[position].label)
 }
 
 // No size did better than this one, and no smaller size did as well.

@@ -4,7 +4,7 @@
 part proofs/poll
 
 import ./neighbors { Example, Neighbor, all_but, is_in_order }
-import ./voting { Vote, hold_vote, leads, voter_count }
+import ./voting { Vote, ballots_cast, hold_vote, leads, leads_from, voter_count }
 
 // The question that's put to the examples: how far each one is from some value, what its label is,
 // how large the neighborhood is, and which example, if any, is being evaluated.
@@ -69,18 +69,23 @@ pub spec fn Poll.votes_for<L: Equal>(self, label: L) -> Int {
   @candidates().count(position => @is_voter(position) and @has_label(position, label))
 }
 
-// The winner has the most votes. A tie goes to the nearest voter, and then to the earliest.
 pub spec fn Poll.is_winner<L: Equal>(self, label: L) -> Bool {
-  any first in 0..@labels.size {
-    @is_voter(first) and @labels[first] == label and every position, other in @labels {
-      if @is_voter(position) {
-        @votes_for(other) < @votes_for(label)
-          or (@votes_for(other) == @votes_for(label)
-            and (@away(first) < @away(position)
-              or (@away(first) == @away(position) and first <= position)))
-      }
+  any first, own in @labels { own == label and @speaks_for_winner(first) }
+}
+
+// This voter's label has the most votes. Of all the voters whose labels have that many, it's the
+// nearest, and then the earliest.
+spec fn Poll.speaks_for_winner<L: Equal>(self, first: Int) -> Bool {
+  @is_voter(first) and first < @labels.size and every position, other in @labels {
+    if @is_voter(position) {
+      @votes_for(other) < @votes_for(@labels[first])
+        or (@votes_for(other) == @votes_for(@labels[first]) and @comes_first(first, position))
     }
   }
+}
+
+spec fn Poll.comes_first(self, a: Int, b: Int) -> Bool {
+  @away(a) < @away(b) or (@away(a) == @away(b) and a <= b)
 }
 
 // The vote names the winner, and lists each voter once, on its own side and at its true distance.

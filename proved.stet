@@ -1,5 +1,6 @@
 // Laws about several calls. This file is only here for its proofs, and users can't import it.
-import ./calibration { Confidence, Prediction }
+import ./calibration { Calibrated, Confidence, Prediction }
+import ./classifier { Classifier }
 import ./condensing { Condensed, is_reported }
 import ./neighbors { Example }
 
@@ -25,6 +26,21 @@ pub proof fn more_confidence_keeps_labels(
 // any distance at all, even one that's lopsided or returns a NaN.
 fn look_up(from: Int, to: Int, table: Map<(Int, Int), F64>) -> F64 {
   table.get((from, to)) else 0.0
+}
+
+// Makes every call with such a table, so that all of their claims are proved for any distance.
+pub fn make_every_call(
+  examples: [Example<Int, Int>],
+  held_out: [Example<Int, Int>],
+  table: Map<(Int, Int), F64>,
+  value: Int,
+  confidence: Confidence,
+) {
+  classifier = Classifier.new(examples, look_up(_, _, table))
+  _ = classifier.classify(value)
+  _ = classifier.suspects()
+  _ = Calibrated.new(classifier, held_out).predict(value).labels(confidence)
+  _ = Condensed.new(examples, look_up(_, _, table)).classify(value)
 }
 
 // A condensed store gives an original example its own label, unless it reports a conflict for it.

@@ -30,6 +30,23 @@ pub fn voter_count(ranking: [Neighbor], size: Size) -> Size {
   count
 }
 
+// Sizes that end within one run of ties have the same voters.
+pub proof fn same_voters(ranking: [Neighbor], size: Size, larger: Size) {
+  require is_nearest_first(ranking), 1 <= size <= larger <= ranking.size
+
+  claim if larger <= voter_count(ranking, size) {
+    voter_count(ranking, larger) == voter_count(ranking, size)
+  }
+
+  a = voter_count(ranking, size)
+  b = voter_count(ranking, larger)
+  if larger <= a {
+    prove ranking[larger - 1].distance == ranking[size - 1].distance
+    prove ranking[a - 1].distance <= ranking[larger - 1].distance
+    prove ranking[b - 1].distance <= ranking[size - 1].distance
+  }
+}
+
 // `arrival` is the number of labels that got a vote before this one did.
 type Standing { votes: Size, arrival: Size }
 
@@ -99,7 +116,7 @@ pub spec fn leads<L: Exact + Equal>(label: L, ballots: [L]) -> Bool {
   any first, ballot in ballots { ballot == label and leads_from(first, ballots) }
 }
 
-spec fn leads_from<L: Exact + Equal>(first: Int, ballots: [L]) -> Bool {
+pub spec fn leads_from<L: Exact + Equal>(first: Int, ballots: [L]) -> Bool {
   0 <= first < ballots.size and every at, other in ballots {
     ballots.count_of(other) < ballots.count_of(ballots[first])
       or (ballots.count_of(other) == ballots.count_of(ballots[first]) and first <= at)
@@ -114,6 +131,17 @@ pub fn ballots_of<T, L: Copy>(voters: [Neighbor], examples: [Example<T, L>]) -> 
   voters.map(voter => examples[voter.position].label)
 }
 
+// The ballots of the nearest `size` neighbors, and of any that tie with them.
+pub spec fn ballots_cast<T, L>(
+  ranking: [Neighbor],
+  size: Size,
+  examples: [Example<T, L>],
+) -> List<L> {
+  require 1 <= size <= ranking.size, every voter in ranking { voter.position < examples.size }
+
+  ranking[..voter_count(ranking, size)].map(voter => examples[voter.position].label)
+}
+
 // Lets the nearest `size` neighbors vote, along with any that tie with them.
 pub fn hold_vote<T, L: Key + Copy + Owned>(
   ranking: [Neighbor],
@@ -121,10 +149,11 @@ pub fn hold_vote<T, L: Key + Copy + Owned>(
   examples: [Example<T, L>],
 ) -> Vote<L> {
   require 1 <= size <= ranking.size
+  proved require every voter in ranking { voter.position < examples.size }
 
   spec nearest = ranking[..voter_count(ranking, size)]
   claim has_most_votes(result.label, ballots_of(nearest, examples))
-  claim leads(result.label, nearest.map(voter => examples[voter.position].label))
+  claim leads(result.label, ballots_cast(ranking, size, examples))
   claim identical(
     result.supporters,
     nearest.filter(voter => examples[voter.position].label == result.label),

@@ -99,21 +99,67 @@ proof fn ballots_are_votes<L: Equal>(poll: Poll<L>, ranking: [Neighbor], ballots
   }
 }
 
-pub proof fn leader_wins<L: Equal>(poll: Poll<L>, ranking: [Neighbor], ballots: [L], label: L) {
-  require poll.is_cast(ranking, ballots), leads(label, ballots)
+proof fn same_first_voter<L: Equal>(poll: Poll<L>, ranking: [Neighbor], ballots: [L], first: Int) {
+  require poll.is_cast(ranking, ballots), 0 <= first < ballots.size
 
-  claim poll.is_winner(label)
+  claim poll.speaks_for_winner(ranking[first].position) == leads_from(first, ballots)
 
   voters_come_first(poll, ranking, ballots.size)
   prove every ballot in ballots { poll.votes_for(ballot) == ballots.count_of(ballot) } by {
     ballots_are_votes(poll, ranking, ballots, ballot)
   }
+
+  prove every place, neighbor in ranking {
+    poll.comes_first(ranking[first].position, neighbor.position) == (first <= place)
+  }
+
+  prove if leads_from(first, ballots) { poll.speaks_for_winner(ranking[first].position) }
+  if poll.speaks_for_winner(ranking[first].position) {
+    prove every at, other in ballots {
+      ballots.count_of(other) < ballots.count_of(ballots[first])
+        or (ballots.count_of(other) == ballots.count_of(ballots[first]) and first <= at)
+    } by {
+      prove poll.is_voter(ranking[at].position) and poll.labels[ranking[at].position] == other
+    }
+  }
+}
+
+proof fn leader_wins<L: Equal>(poll: Poll<L>, ranking: [Neighbor], ballots: [L], label: L) {
+  require poll.is_cast(ranking, ballots)
+
+  claim poll.is_winner(label) == leads(label, ballots)
+
+  voters_come_first(poll, ranking, ballots.size)
+  prove every first in 0..ballots.size {
+    poll.speaks_for_winner(ranking[first].position) == leads_from(first, ballots)
+  } by {
+    same_first_voter(poll, ranking, ballots, first)
+  }
+
+  prove if leads(label, ballots) { poll.is_winner(label) }
+  prove if poll.is_winner(label) { leads(label, ballots) }
 }
 
 pub proof fn one_winner<L: Equal>(poll: Poll<L>, a: L, b: L) {
   require poll.is_winner(a)
 
   claim poll.is_winner(b) == (a == b)
+}
+
+pub proof fn leader_is_winner<T, L: Equal>(
+  poll: Poll<L>,
+  ranking: [Neighbor],
+  examples: [Example<T, L>],
+  label: L,
+) {
+  require poll.is_ranked(ranking), 1 <= poll.size <= ranking.size
+  require identical(poll.labels, examples.map(example => example.label))
+
+  claim leads(label, ballots_cast(ranking, poll.size, examples)) == poll.is_winner(label)
+
+  ballots = ballots_cast(ranking, poll.size, examples)
+  prove poll.is_cast(ranking, ballots)
+  leader_wins(poll, ranking, ballots, label)
 }
 
 pub proof fn sides_are_listed<L: Equal>(
@@ -149,12 +195,7 @@ pub proof fn vote_is_outcome<T, L: Key + Copy + Owned>(
 
   count = voter_count(ranking, poll.size)
   prove poll.is_cut(ranking, count)
-  leader_wins(
-    poll,
-    ranking,
-    ranking[..count].map(voter => examples[voter.position].label),
-    vote.label,
-  )
+  leader_is_winner(poll, ranking, examples, vote.label)
   sides_are_listed(poll, ranking, count, vote.label, true)
   sides_are_listed(poll, ranking, count, vote.label, false)
   filter_same(
