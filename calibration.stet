@@ -3,8 +3,12 @@
 // Each label gets a measure of how doubtful it is for a value. The calibration set shows how
 // doubtful true labels turn out to be, and a label is offered unless it's more doubtful than the
 // wanted share of those.
+
+part proofs/calibration
+
 import ./classifier { Classifier }
 import ./neighbors { Example, InvalidDistance, Neighbor }
+import ./poll { Poll, voters_are_counted }
 import ./voting { Vote, hold_vote, voter_count }
 
 // How often the true label should be among those that are offered, such as 0.9.
@@ -40,6 +44,9 @@ pub type Calibrated<T: Owned + Copy, L: Owned + Copy + Key> {
   labels: List<L>,
   true_doubts: List<Doubt>,
 }
+  claim @true_doubts.sorted((a, b) => a < b)
+    and every doubt in @true_doubts { doubt.is_comparable() }
+  claim @labels.all_distinct(label => label)
 
 // Calibrates a classifier on examples that it wasn't trained on. They have to be a fair sample of
 // the values to come, so don't weed out the hard ones. They never vote.
@@ -47,14 +54,46 @@ pub fn Calibrated.new(
   take classifier: Classifier<T, L>,
   held_out: [Example<T, L>],
 ) -> Calibrated<T, L> fails InvalidDistance {
+  claim succeeds
+    == every example in held_out { (old classifier).poll(example.value).is_measurable() }
+  claim if succeeds { identical(result.classifier, old classifier) }
+  claim if succeeds {
+    every label: L {
+      result.labels.has(label)
+        == (is_among(label, (old classifier).examples) or is_among(label, held_out))
+    }
+  }
+
+  claim if succeeds {
+    is_permutation(
+      result.true_doubts,
+      held_out.map(example => doubt_in((old classifier).poll(example.value), example.label)),
+    )
+  }
+
   var labels = Set.of(classifier.examples.map(example => example.label))
   var true_doubts = List<Doubt>()
   for position, example in held_out {
+    invariant every label: L {
+      labels.has(label)
+        == (is_among(label, classifier.examples) or is_among(label, held_out[..position]))
+    }
+
+    invariant every done in 0..position { classifier.poll(held_out[done].value).is_measurable() }
+    invariant every doubt in true_doubts { doubt.is_comparable() }
+    invariant true_doubts.size == position and every done, doubt in true_doubts {
+      identical(doubt, doubt_in(classifier.poll(held_out[done].value), held_out[done].label))
+    }
+
     labels.add(example.label)
     ranking = classifier.ranking(example.value, from: position)
     true_doubts.push(doubt_of(example.label, ranking, classifier))
   }
 
+  prove identical(
+    true_doubts,
+    held_out.map(example => doubt_in(classifier.poll(example.value), example.label)),
+  )
   true_doubts.sort()
   Calibrated { classifier, labels: labels.keys(), true_doubts }
 }
@@ -82,6 +121,15 @@ fn doubt_of<T: Owned + Copy, L: Owned + Copy + Key>(
   ranking: [Neighbor],
   classifier: Classifier<T, L>,
 ) -> Doubt {
+  claim every value: T {
+    if classifier.poll(value).is_ranked(ranking) {
+      identical(result, doubt_in(classifier.poll(value), label)) and result.is_comparable()
+    }
+  } by {
+    voters_are_counted(classifier.poll(value), ranking, classifier.examples, label)
+    nearest_are_first(classifier.poll(value), ranking, label)
+  }
+
   examples = classifier.examples
   voters = ranking[..voter_count(ranking, classifier.neighborhood_size)]
   against = F64(voters.count(voter => examples[voter.position].label != label)) / F64(voters.size)
@@ -95,4 +143,29 @@ fn doubt_of<T: Owned + Copy, L: Owned + Copy + Key>(
 // Dividing two zeros or two infinities would give a NaN, and a zero may have a minus sign.
 fn times_farther(far: F64, near: F64) -> F64 {
   if far == near { 1.0 } else { far / near.abs() }
+}
+
+// The claims above are written in terms of these definitions.
+
+// How doubtful a label is in a poll, worked out with no ranking.
+pub spec fn doubt_in<L: Equal>(poll: Poll<L>, label: L) -> Doubt {
+  Doubt { against: share_against(poll, label), remoteness: remoteness_in(poll, label) }
+}
+
+spec fn share_against<L: Equal>(poll: Poll<L>, label: L) -> F64 {
+  F64(poll.turnout() - poll.votes_for(label)) / F64(poll.turnout())
+}
+
+spec fn remoteness_in<L: Equal>(poll: Poll<L>, label: L) -> F64 {
+  own = poll.candidates().filter(position => poll.has_label(position, label))
+  far = poll.least_distance(own) else return F64.infinity()
+  near = poll.least_distance(poll.candidates()) else far
+  if far == near { 1.0 } else { far / near.abs() }
+}
+
+// Neither part is a NaN, which would have no place in a sorted list.
+spec fn Doubt.is_comparable(self) -> Bool { @against >= 0.0 and @remoteness >= 0.0 }
+
+pub spec fn is_among<T, L: Equal>(label: L, examples: [Example<T, L>]) -> Bool {
+  any example in examples { example.label == label }
 }

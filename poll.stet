@@ -61,6 +61,23 @@ pub spec fn Poll.is_voter(self, position: Int) -> Bool {
     and @candidates().count(other => @away(other) < @away(position)) < @size
 }
 
+pub spec fn Poll.turnout(self) -> Int { @candidates().count(position => @is_voter(position)) }
+
+pub spec fn Poll.least_distance(self, positions: [Int]) -> F64? {
+  claim (result is none) == positions.is_empty()
+  claim if result is some(least) and @is_measurable() {
+    (every position in positions { least <= @away(position) })
+      and any position in positions { least == @away(position) }
+  }
+
+  last = @away(try positions.last())
+  if @least_distance(positions[..positions.size - 1]) is some(least) and least <= last {
+    least
+  } else {
+    last
+  }
+}
+
 pub spec fn Poll.has_label<L: Equal>(self, position: Int, label: L) -> Bool {
   0 <= position < @labels.size and @labels[position] == label
 }

@@ -5,6 +5,7 @@ part of poll
 // The ranking has each candidate once, at its true distance, nearest first.
 pub spec fn Poll.is_ranked(self, ranking: [Neighbor]) -> Bool {
   @labels.size == @distances.size
+    and @is_measurable()
     and is_in_order(ranking)
     and is_permutation(ranking.map(neighbor => neighbor.position), @candidates())
     and (every neighbor in ranking {
@@ -208,4 +209,30 @@ pub proof fn vote_is_outcome<T, L: Key + Copy + Owned>(
     voter => examples[voter.position].label != vote.label,
     voter => poll.has_label(voter.position, vote.label) == false,
   )
+}
+
+pub proof fn voters_are_counted<T, L: Equal>(
+  poll: Poll<L>,
+  ranking: [Neighbor],
+  examples: [Example<T, L>],
+  label: L,
+) {
+  require poll.is_ranked(ranking), 1 <= poll.size <= ranking.size
+  require identical(poll.labels, examples.map(example => example.label))
+
+  spec voters = ranking[..voter_count(ranking, poll.size)]
+  claim poll.turnout() == voters.size
+  claim poll.turnout() - poll.votes_for(label)
+    == voters.count(voter => examples[voter.position].label != label)
+
+  ballots = ballots_cast(ranking, poll.size, examples)
+  prove poll.is_cast(ranking, ballots)
+  voters_come_first(poll, ranking, voters.size)
+  count_by_rank(poll, ranking, position => poll.is_voter(position))
+  count_within(ranking, voters.size, voter => poll.is_voter(voter.position))
+  ballots_are_votes(poll, ranking, ballots, label)
+  prove every end in 0..=voters.size {
+    voters[..end].count(voter => examples[voter.position].label != label)
+      == end - ballots[..end].count_of(label)
+  }
 }
