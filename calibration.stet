@@ -8,7 +8,7 @@ part proofs/calibration
 
 import ./classifier { Classifier }
 import ./neighbors { Example, InvalidDistance, Neighbor }
-import ./poll { Poll, voters_are_counted }
+import ./poll { Poll, vote_is_outcome, voters_are_counted }
 import ./voting { Vote, hold_vote, voter_count }
 
 // How often the true label should be among those that are offered, such as 0.9.
@@ -24,6 +24,10 @@ type Rival<L> { label: L, level: F64 }
 // n calibration examples, a confidence above n / (n + 1) can't rule any out.
 pub fn Prediction.labels(self, confidence: Confidence) -> List<L> {
   claim identical(result.first(), some(@vote.label))
+  claim identical(
+    result[1..],
+    @rivals.filter(rival => rival.level < confidence).map(rival => rival.label),
+  )
 
   var labels: List<L> = [copy @vote.label]
   labels.append(@rivals.filter(rival => rival.level < confidence).map(rival => rival.label))
@@ -44,8 +48,7 @@ pub type Calibrated<T: Owned + Copy, L: Owned + Copy + Key> {
   labels: List<L>,
   true_doubts: List<Doubt>,
 }
-  claim @true_doubts.sorted((a, b) => a < b)
-    and every doubt in @true_doubts { doubt.is_comparable() }
+  claim is_ascending(@true_doubts)
   claim @labels.all_distinct(label => label)
 
 // Calibrates a classifier on examples that it wasn't trained on. They have to be a fair sample of
@@ -100,19 +103,88 @@ pub fn Calibrated.new(
 
 // Votes on a value, and weighs each label that lost against the calibration set.
 pub fn Calibrated.predict(self, value: T) -> Prediction<L> fails InvalidDistance {
+  claim succeeds == @classifier.poll(value).is_measurable()
+  claim if succeeds { @classifier.poll(value).is_outcome(result.vote) }
+
+  // Every other label is a rival, at the level that the calibration set gives it.
+  claim if succeeds {
+    every label: L {
+      result.rivals.count(rival => rival.label == label)
+        == Int(@labels.has(label) and label != result.vote.label)
+    }
+  }
+
+  claim if succeeds {
+    every rival in result.rivals {
+      identical(
+        rival.level,
+        share_below(doubt_in(@classifier.poll(value), rival.label), @true_doubts),
+      )
+    }
+  }
+
+  claim if succeeds {
+    result.rivals.sorted(
+      (a, b) => doubt_in(@classifier.poll(value), a.label)
+        < doubt_in(@classifier.poll(value), b.label)
+    )
+  }
+
+  spec poll = @classifier.poll(value)
   ranking = @classifier.ranking(value)
   vote = hold_vote(ranking, @classifier.neighborhood_size, @classifier.examples)
-  rivals = @labels
-    .filter(label => label != vote.label)
-    .map(label => (label, doubt_of(label, ranking, @classifier)))
-    .sorted_by(((_, doubt)) => doubt)
-    .map(((label, doubt)) => Rival { label, level: level_of(doubt, @true_doubts) })
+  proof vote_is_outcome(poll, ranking, @classifier.examples, vote)
+
+  losers = @labels.filter(label => label != vote.label)
+  doubted = losers.map(label => (label, doubt_of(label, ranking, @classifier)))
+  prove every (label, doubt) in doubted {
+    identical(doubt, doubt_in(poll, label)) and doubt.is_comparable()
+  }
+
+  prove every label: L {
+    doubted.count(pair => pair.0 == label) == losers.count(other => other == label)
+  }
+
+  spec unordered = doubted
+  ordered = doubted.sorted_by(((_, doubt)) => doubt)
+  prove every (label, doubt) in ordered {
+    identical(doubt, doubt_in(poll, label)) and doubt.is_comparable()
+  }
+
+  prove ordered.sorted((a, b) => a.1 < b.1)
+  rivals = ordered.map(((label, doubt)) => Rival { label, level: level_of(doubt, @true_doubts) })
+  prove every at, rival in rivals {
+    identical(doubt_in(poll, rival.label), ordered[at].1)
+      and identical(rival.level, share_below(ordered[at].1, @true_doubts))
+  }
+
+  prove every label: L {
+    @labels.count(other => other == label) == Int(@labels.has(label))
+  }
+
+  prove every label: L {
+    losers.count(other => other == label) == Int(@labels.has(label) and label != vote.label)
+  }
+
+  prove every label: L {
+    ordered.count(pair => pair.0 == label) == unordered.count(pair => pair.0 == label)
+  }
+
+  prove every label: L {
+    ordered.count(pair => pair.0 == label) == rivals.count(rival => rival.label == label)
+  }
+
   Prediction { vote, rivals }
 }
 
 // The share of the true labels that were less doubtful, where the new value counts as one more.
 // Dividing here, and not multiplying the confidence, makes 7 in 100 exactly equal to 0.07.
 fn level_of(doubt: Doubt, true_doubts: [Doubt]) -> F64 {
+  proved require is_ascending(true_doubts)
+
+  claim identical(result, share_below(doubt, true_doubts))
+
+  proof search_counts(doubt, true_doubts)
   F64(true_doubts.partition_point(known => known < doubt)) / F64(true_doubts.size + 1)
 }
 
@@ -161,6 +233,14 @@ spec fn remoteness_in<L: Equal>(poll: Poll<L>, label: L) -> F64 {
   far = poll.least_distance(own) else return F64.infinity()
   near = poll.least_distance(poll.candidates()) else far
   if far == near { 1.0 } else { far / near.abs() }
+}
+
+pub spec fn share_below(doubt: Doubt, true_doubts: [Doubt]) -> F64 {
+  F64(true_doubts.count(known => known < doubt)) / F64(true_doubts.size + 1)
+}
+
+spec fn is_ascending(doubts: [Doubt]) -> Bool {
+  doubts.sorted((a, b) => a < b) and every doubt in doubts { doubt.is_comparable() }
 }
 
 // Neither part is a NaN, which would have no place in a sorted list.
