@@ -15,10 +15,13 @@ import ./voting { Vote, hold_vote, voter_count }
 pub type Confidence = F64 where 0.0 <= it <= 1.0
 
 // The vote on a value, and how plausible each of the other labels is.
-pub type Prediction<L: Owned + Copy> { pub readonly vote: Vote<L>, rivals: List<Rival<L>> }
+pub type Prediction<L: Owned + Copy> {
+  pub readonly vote: Vote<L>,
+  internal readonly rivals: List<Rival<L>>,
+}
 
 // A label that lost the vote. It's offered at any confidence above `level`.
-type Rival<L> { label: L, level: F64 }
+internal data Rival<L> { label: L, level: F64 }
 
 // Returns the plausible labels, starting with the vote's winner and then the least doubtful. With
 // n calibration examples, a confidence above n / (n + 1) can't rule any out.
@@ -38,15 +41,15 @@ pub fn Prediction.labels(self, confidence: Confidence) -> List<L> {
 // a small neighborhood gives most labels no votes, and they'd be offered all together or not at
 // all. So ties go by `remoteness`: how many times farther the label's nearest example is than the
 // nearest of any label.
-type Doubt { against: F64, remoteness: F64 }
+internal type Doubt { against: F64, remoteness: F64 }
 
-Doubt is Ordered
+pub Doubt is Ordered
 
 // `labels` has those of both the examples and the calibration set. `true_doubts` is sorted.
 pub type Calibrated<T: Owned + Copy, L: Owned + Copy + Key> {
   pub readonly classifier: Classifier<T, L>,
   labels: List<L>,
-  true_doubts: List<Doubt>,
+  internal readonly true_doubts: List<Doubt>,
 }
   claim is_ascending(@true_doubts)
   claim @labels.all_distinct(label => label)
@@ -220,7 +223,7 @@ fn times_farther(far: F64, near: F64) -> F64 {
 // The claims above are written in terms of these definitions.
 
 // How doubtful a label is in a poll, worked out with no ranking.
-pub spec fn doubt_in<L: Equal>(poll: Poll<L>, label: L) -> Doubt {
+internal spec fn doubt_in<L: Equal>(poll: Poll<L>, label: L) -> Doubt {
   Doubt { against: share_against(poll, label), remoteness: remoteness_in(poll, label) }
 }
 
@@ -235,7 +238,7 @@ spec fn remoteness_in<L: Equal>(poll: Poll<L>, label: L) -> F64 {
   if far == near { 1.0 } else { far / near.abs() }
 }
 
-pub spec fn share_below(doubt: Doubt, true_doubts: [Doubt]) -> F64 {
+internal spec fn share_below(doubt: Doubt, true_doubts: [Doubt]) -> F64 {
   F64(true_doubts.count(known => known < doubt)) / F64(true_doubts.size + 1)
 }
 

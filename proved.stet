@@ -1,8 +1,9 @@
 // Laws about several calls. This file is only here for its proofs, and users can't import it.
-import ./calibration { Calibrated, Confidence, Prediction }
+import ./calibration { Calibrated, Confidence, Doubt, Prediction, doubt_in, is_among, share_below }
 import ./classifier { Classifier }
 import ./condensing { Condensed, is_reported }
 import ./neighbors { Example }
+import ./poll { count_in_any_order, one_winner }
 
 // A confidence is a share. If 90 were taken for one, its caller would silently get every label.
 pub fn check_confidence(number: F64) -> Confidence? {
@@ -20,6 +21,88 @@ pub proof fn more_confidence_keeps_labels(
   require lower <= higher
 
   claim every label in prediction.labels(lower) { prediction.labels(higher).has(label) }
+}
+
+// Ties the offered labels to the calibration set.
+pub fn calibrate_then_offer(
+  classifier: Classifier<Int, Int>,
+  held_out: [Example<Int, Int>],
+  value: Int,
+  confidence: Confidence,
+) -> List<Int> {
+  spec poll = classifier.poll(value)
+
+  // Besides the winner, a known label is offered exactly if too few true labels were less doubtful.
+  claim if succeeds {
+    every label: Int {
+      result.has(label)
+        == (poll.is_winner(label)
+          or ((is_among(label, classifier.examples) or is_among(label, held_out))
+            and share_below(doubt_in(poll, label), true_doubts(classifier, held_out)) < confidence))
+    }
+  }
+
+  // The winner is first, and the rest follow from the least doubtful, with none repeated.
+  claim if succeeds {
+    poll.is_winner(result[0])
+      and result[1..].sorted((a, b) => doubt_in(poll, a) < doubt_in(poll, b))
+      and every label in result { result.count_of(label) == 1 }
+  }
+
+  calibrated = Calibrated.new(classifier, held_out)
+  prediction = calibrated.predict(value)
+  prove every label: Int { poll.is_winner(label) == (label == prediction.vote.label) } by {
+    one_winner(poll, prediction.vote.label, label)
+  }
+
+  prove every rival in prediction.rivals {
+    identical(
+      rival.level,
+      share_below(doubt_in(poll, rival.label), true_doubts(classifier, held_out)),
+    )
+  } by {
+    count_in_any_order(
+      calibrated.true_doubts,
+      true_doubts(classifier, held_out),
+      known => known < doubt_in(poll, rival.label),
+    )
+  }
+
+  prove every label: Int {
+    (any rival in prediction.rivals { rival.label == label })
+      == (label != prediction.vote.label
+        and (is_among(label, classifier.examples) or is_among(label, held_out)))
+  } by {
+    count_range(prediction.rivals, rival => rival.label == label)
+  }
+
+  offered = prediction.labels(confidence)
+  spec kept = prediction.rivals.filter(rival => rival.level < confidence)
+  prove identical(offered, [prediction.vote.label] + kept.map(rival => rival.label))
+  prove every label: Int {
+    offered.has(label)
+      == (label == prediction.vote.label
+        or any rival in prediction.rivals { rival.label == label and rival.level < confidence })
+  }
+
+  prove kept.sorted((a, b) => doubt_in(poll, a.label) < doubt_in(poll, b.label))
+  prove every label: Int {
+    kept.count(rival => rival.label == label)
+      <= prediction.rivals.count(rival => rival.label == label)
+  }
+
+  prove every label: Int {
+    kept.map(rival => rival.label).count_of(label) == kept.count(rival => rival.label == label)
+  }
+
+  offered
+}
+
+spec fn true_doubts(
+  classifier: Classifier<Int, Int>,
+  examples: [Example<Int, Int>],
+) -> List<Doubt> {
+  examples.map(example => doubt_in(classifier.poll(example.value), example.label))
 }
 
 // Proofs about a stored function cover the functions that the package stores. A table can stand for

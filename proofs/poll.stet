@@ -33,7 +33,7 @@ proof fn count_by_rank<L>(poll: Poll<L>, ranking: [Neighbor], test: fn(Int) -> B
   count_in_any_order(ranking.map(neighbor => neighbor.position), poll.candidates(), test)
 }
 
-proof fn count_in_any_order(a: [Int], b: [Int], test: fn(Int) -> Bool) {
+pub proof fn count_in_any_order<T: Exact>(a: [T], b: [T], test: fn(T) -> Bool) {
   require is_permutation(a, b)
 
   claim a.count(test) == b.count(test)
