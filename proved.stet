@@ -98,6 +98,55 @@ pub fn calibrate_then_offer(
   offered
 }
 
+// The true label is offered as often as was asked. If any example of a pool is equally likely to be
+// the new one, and the rest calibrate, the chance of a miss is the share of the pool that's missed.
+// This claim doesn't mention doubts or levels, so it can't share a mistake in them.
+pub fn count_misses(
+  classifier: Classifier<Int, Int>,
+  pool: [Example<Int, Int>],
+  confidence: Confidence,
+) -> Size {
+  require not pool.is_empty()
+
+  claim if succeeds { F64(pool.size - result) / F64(pool.size) >= confidence }
+
+  spec doubts = true_doubts(classifier, pool)
+  spec var least = doubts[0]  // The least doubtful of the misses so far.
+  var misses: Size = 0
+  for position, example in pool {
+    invariant misses <= position
+    invariant misses == 0 or doubts[..position].count(doubt => doubt < least) + misses <= position
+    invariant misses == 0
+      or F64(doubts.count(doubt => doubt < least)) / F64(pool.size) >= confidence
+
+    var held_out = copy pool
+    _ = held_out.remove(position)
+
+    // A label that was never seen can't be offered.
+    is_known = classifier.examples.any(other => other.label == example.label)
+      or held_out.any(other => other.label == example.label)
+    offered = calibrate_then_offer(classifier, held_out, example.value, confidence)
+    if is_known and not offered.has(example.label) {
+      spec own = doubts[position]
+      prove identical(true_doubts(classifier, held_out), doubts.without(position))
+      prove doubts.without(position).count(doubt => doubt < own)
+        == doubts.count(doubt => doubt < own)
+      prove not (share_below(own, true_doubts(classifier, held_out)) < confidence)
+      prove F64(doubts.count(doubt => doubt < own)) / F64(pool.size) >= confidence
+      prove if own < least {
+        doubts[..position].count(doubt => doubt < own)
+          <= doubts[..position].count(doubt => doubt < least)
+      }
+
+      spec least = if misses == 0 or own < least { own } else { least }
+      misses += 1
+    }
+  }
+
+  prove misses == 0 or doubts.count(doubt => doubt < least) <= pool.size - misses
+  misses
+}
+
 spec fn true_doubts(
   classifier: Classifier<Int, Int>,
   examples: [Example<Int, Int>],
