@@ -37,7 +37,10 @@ pub fn Classifier.new(
 ) -> Classifier<T, L> fails NoExamples | InvalidDistance {
   claim (fails NoExamples) == (old examples).is_empty()
   claim (fails InvalidDistance) == not all_measurable(old examples, old distance)
-  claim if succeeds { identical(result.examples, old examples) }
+  claim if succeeds {
+    identical(result.examples, old examples) and identical(result.distance, old distance)
+  }
+
   claim if succeeds {
     every at, trial in result.trials {
       trial.size == at + 1

@@ -4,6 +4,7 @@
 // wrong, Hart adds that example, and this adds its nearest neighbor in the full list. That's the
 // example itself, unless an earlier one is at zero distance, so conflicts can't bloat the store.
 import ./neighbors { Distance, Example, InvalidDistance, Neighbor, NoExamples, measure }
+import ./poll { all_measurable }
 import ./voting { Vote }
 
 // The example at `position` is at zero distance from the earlier one at `other`, whose label is
@@ -35,6 +36,16 @@ pub type Condensed<T: Owned + Copy, L: Owned + Copy + Key> {
 // possible. While it works, it holds the distance between every two examples, at 8 bytes each.
 pub fn Condensed.new(examples: [Example<T, L>], take distance: fn(T, T) -> F64) -> Condensed<T, L>
     fails NoExamples | InvalidDistance | ApartFromItself {
+  claim (fails NoExamples) == examples.is_empty()
+  claim (fails InvalidDistance) == not all_measurable(examples, old distance)
+  claim if fails ApartFromItself(_) {
+    any example in examples { distance(example.value, example.value) > 0.0 }
+  }
+
+  claim if succeeds {
+    identical(result.distance, old distance) and result.positions.strictly_sorted((a, b) => a < b)
+  }
+
   claim if succeeds {
     every at, position in result.positions {
       position < examples.size and identical(result.examples[at], examples[position])
@@ -95,6 +106,7 @@ pub fn Condensed.new(examples: [Example<T, L>], take distance: fn(T, T) -> F64) 
 // Returns the label of the nearest example that was kept, which is the vote's only supporter. Its
 // position is in the original list.
 pub fn Condensed.classify(self, value: T) -> Vote<L> fails InvalidDistance {
+  claim succeeds == every example in @examples { @apart(value, example.value) >= 0.0 }
   claim if succeeds {
     any at in 0..@examples.size {
       @is_nearest(at, value)
@@ -138,6 +150,7 @@ fn nearest(distances: [Distance]) -> Size {
 
 // `rows[a][b]` is the distance from example a to example b.
 fn measure_all<T, L>(examples: [Example<T, L>], distance: fn(T, T) -> F64) -> List<List<Distance>> {
+  claim succeeds == all_measurable(examples, distance)
   claim if succeeds {
     is_square(result, examples.size) and every from, row in result {
       every to in 0..examples.size {
@@ -156,6 +169,10 @@ fn measure_all<T, L>(examples: [Example<T, L>], distance: fn(T, T) -> F64) -> Li
 
 fn find_conflicts<L: Key>(rows: [List<Distance>], labels: [L]) -> List<Conflict> {
   proved require is_square(rows, labels.size)
+
+  claim if fails {
+    any position, row in rows { row[position] > 0.0 }
+  }
 
   claim if succeeds {
     every position, row in rows {
