@@ -32,7 +32,7 @@ pub fn voter_count(ranking: [Neighbor], size: Size) -> Size {
 
 // Sizes that end within one run of ties have the same voters.
 pub proof fn same_voters(ranking: [Neighbor], size: Size, larger: Size) {
-  require is_nearest_first(ranking), 1 <= size <= larger <= ranking.size
+  require is_nearest_first(ranking), 1 <= size <= larger <= ranking.size <= Size.max_items()
 
   claim if larger <= voter_count(ranking, size) {
     voter_count(ranking, larger) == voter_count(ranking, size)
@@ -137,7 +137,8 @@ pub spec fn ballots_cast<T, L>(
   size: Size,
   examples: [Example<T, L>],
 ) -> List<L> {
-  require 1 <= size <= ranking.size, every voter in ranking { voter.position < examples.size }
+  require 1 <= size <= ranking.size
+  require every voter in ranking[..voter_count(ranking, size)] { voter.position < examples.size }
 
   ranking[..voter_count(ranking, size)].map(voter => examples[voter.position].label)
 }
@@ -149,7 +150,6 @@ pub fn hold_vote<T, L: Key + Copy + Owned>(
   examples: [Example<T, L>],
 ) -> Vote<L> {
   require 1 <= size <= ranking.size
-  proved require every voter in ranking { voter.position < examples.size }
 
   spec nearest = ranking[..voter_count(ranking, size)]
   claim has_most_votes(result.label, ballots_of(nearest, examples))
