@@ -75,6 +75,10 @@ pub fn Classifier.classify(self, value: T) -> Vote<L> fails InvalidDistance {
 internal fn Classifier.ranking(self, value: T, from: Size? = none) -> List<Neighbor> {
   claim succeeds == @poll(value).is_measurable()
   claim if succeeds { @poll(value).is_ranked(result) }
+  claim if succeeds {
+    result.size == @examples.size
+      and every neighbor in result { neighbor.position < @examples.size }
+  }
 
   rank(measure(value, @examples, @distance, from))
 }
@@ -139,7 +143,9 @@ fn rank_others<T, L>(
   require position < examples.size
 
   claim if succeeds {
-    every neighbor in result { neighbor.position != position }
+    every neighbor in result {
+      neighbor.position != position and neighbor.position < examples.size
+    }
   }
 
   claim succeeds == poll_without(position, examples, distance, 1).is_measurable()
@@ -206,11 +212,10 @@ fn score_example<T, L: Owned + Copy + Key>(
   examples: [Example<T, L>],
 ) {
   proved require every neighbor in others { neighbor.position != position }
-
-  proved require position < examples.size,
-    every neighbor in others { neighbor.position < examples.size }
+  proved require every neighbor in others { neighbor.position < examples.size }
+  proved require position < examples.size
   proved require is_nearest_first(others) and trials.size <= others.size
-  proved require every at, trial in trials { trial.size == at + 1 }
+  proved require every at, trial in trials { trial.size == at + 1 and trial.correct <= position }
 
   claim trials.size == (old trials).size and every at, trial in trials {
     trial.size == at + 1

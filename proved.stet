@@ -1,6 +1,6 @@
 // Laws about several calls. This file is only here for its proofs, and users can't import it.
 import ./calibration { Calibrated, Confidence, Doubt, Prediction, doubt_in, is_among, share_below }
-import ./classifier { Classifier }
+import ./classifier { Classifier, NeighborhoodSize }
 import ./condensing { Condensed, is_reported }
 import ./neighbors { Example }
 import ./poll { count_in_any_order, one_winner }
@@ -160,18 +160,51 @@ fn look_up(from: Int, to: Int, table: Map<(Int, Int), F64>) -> F64 {
   table.get((from, to)) else 0.0
 }
 
-// Makes every call with such a table, so that all of their claims are proved for any distance.
-pub fn make_every_call(
+// The next four make every call with such a table, so all of their claims hold for any distance.
+// Whatever the input, each call returns or fails.
+pub fn train_and_classify(
   examples: [Example<Int, Int>],
-  held_out: [Example<Int, Int>],
   table: Map<(Int, Int), F64>,
+  max_size: NeighborhoodSize?,
+  value: Int,
+) {
+  claim never panics
+  claim terminates
+
+  _ = Classifier.new(examples, look_up(_, _, table), max_size).classify(value)
+}
+
+pub fn train_and_suspect(
+  examples: [Example<Int, Int>],
+  table: Map<(Int, Int), F64>,
+  max_size: NeighborhoodSize?,
+) {
+  claim never panics
+  claim terminates
+
+  _ = Classifier.new(examples, look_up(_, _, table), max_size).suspects()
+}
+
+pub fn train_and_offer(
+  examples: [Example<Int, Int>],
+  table: Map<(Int, Int), F64>,
+  max_size: NeighborhoodSize?,
+  held_out: [Example<Int, Int>],
   value: Int,
   confidence: Confidence,
 ) {
-  classifier = Classifier.new(examples, look_up(_, _, table))
-  _ = classifier.classify(value)
-  _ = classifier.suspects()
-  _ = Calibrated.new(classifier, held_out).predict(value).labels(confidence)
+  claim never panics
+  claim terminates
+
+  _ = Calibrated.new(Classifier.new(examples, look_up(_, _, table), max_size), held_out)
+    .predict(value)
+    .labels(confidence)
+}
+
+pub fn condense_and_ask(examples: [Example<Int, Int>], table: Map<(Int, Int), F64>, value: Int) {
+  claim never panics
+  claim terminates
+
   _ = Condensed.new(examples, look_up(_, _, table)).classify(value)
 }
 
