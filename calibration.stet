@@ -187,7 +187,6 @@ fn level_of(doubt: Doubt, true_doubts: [Doubt]) -> F64 {
 
   claim identical(result, share_below(doubt, true_doubts))
 
-  proof search_counts(doubt, true_doubts)
   F64(true_doubts.partition_point(known => known < doubt)) / F64(true_doubts.size + 1)
 }
 

@@ -5,9 +5,7 @@ import ./neighbors {
 import ./poll {
   Poll, all_measurable, leader_is_winner, one_winner, poll_on, poll_without, vote_is_outcome,
 }
-import ./voting {
-  Vote, ballots_cast, ballots_of, hold_vote, leaders, leads, same_voters, voter_count,
-}
+import ./voting { Vote, ballots_cast, ballots_of, hold_vote, leaders, leads, voter_count }
 
 pub type NeighborhoodSize = Size where it >= 1
 
@@ -229,8 +227,6 @@ fn score_example<T, L: Owned + Copy + Key>(
   for done, edit trial in trials {
     invariant voters == if done == 0 { 0 } else { voter_count(others, done) }
 
-    proof if done > 0 { same_voters(others, done, done + 1) }
-
     // Sizes that end within one run of ties have the same voters, so the run is only read once.
     if voters < trial.size { voters = voter_count(others, trial.size) }
     prove voters == voter_count(others, done + 1)
@@ -238,9 +234,6 @@ fn score_example<T, L: Owned + Copy + Key>(
       ballots_of(others, examples)[..voters],
       ballots_cast(others, done + 1, examples),
     )
-    prove leads(winners[voters - 1], ballots_cast(others, done + 1, examples))
-    prove (winners[voters - 1] == examples[position].label)
-      == leads(examples[position].label, ballots_cast(others, done + 1, examples))
     if winners[voters - 1] == examples[position].label { trial.correct += 1 }
   }
 }

@@ -30,23 +30,6 @@ pub fn voter_count(ranking: [Neighbor], size: Size) -> Size {
   count
 }
 
-// Sizes that end within one run of ties have the same voters.
-pub proof fn same_voters(ranking: [Neighbor], size: Size, larger: Size) {
-  require is_nearest_first(ranking), 1 <= size <= larger <= ranking.size <= Size.max_items()
-
-  claim if larger <= voter_count(ranking, size) {
-    voter_count(ranking, larger) == voter_count(ranking, size)
-  }
-
-  a = voter_count(ranking, size)
-  b = voter_count(ranking, larger)
-  if larger <= a {
-    prove ranking[larger - 1].distance == ranking[size - 1].distance
-    prove ranking[a - 1].distance <= ranking[larger - 1].distance
-    prove ranking[b - 1].distance <= ranking[size - 1].distance
-  }
-}
-
 // `arrival` is the number of labels that got a vote before this one did.
 type Standing { votes: Size, arrival: Size }
 

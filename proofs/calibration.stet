@@ -19,15 +19,3 @@ proof fn nearest_are_first<L: Equal>(poll: Poll<L>, ranking: [Neighbor], label: 
 
   prove every neighbor in ranking { poll.candidates().has(neighbor.position) }
 }
-
-proof fn search_counts(doubt: Doubt, doubts: [Doubt]) {
-  require is_ascending(doubts)
-
-  claim doubts.partition_point(known => known < doubt) == doubts.count(known => known < doubt)
-
-  prove doubts.is_partitioned(known => known < doubt)
-
-  end = doubts.partition_point(known => known < doubt)
-  prove doubts[..end].count(known => known < doubt) == end
-  prove doubts[end..].count(known => known < doubt) == 0
-}

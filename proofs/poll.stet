@@ -37,9 +37,6 @@ pub proof fn count_in_any_order<T: Exact>(a: [T], b: [T], test: fn(T) -> Bool) {
   require is_permutation(a, b)
 
   claim a.count(test) == b.count(test)
-
-  permutation_filter(a, b, test)
-  permutation_size(a.filter(test), b.filter(test))
 }
 
 proof fn count_within(ranking: [Neighbor], end: Int, test: fn(Neighbor) -> Bool) {
@@ -93,11 +90,6 @@ proof fn ballots_are_votes<L: Equal>(poll: Poll<L>, ranking: [Neighbor], ballots
     ballots.size,
     voter => poll.is_voter(voter.position) and poll.has_label(voter.position, label),
   )
-  prove every end in 0..=ballots.size {
-    ranking[..end].count(
-      voter => poll.is_voter(voter.position) and poll.has_label(voter.position, label)
-    ) == ballots[..end].count_of(label)
-  }
 }
 
 proof fn same_first_voter<L: Equal>(poll: Poll<L>, ranking: [Neighbor], ballots: [L], first: Int) {
@@ -115,14 +107,6 @@ proof fn same_first_voter<L: Equal>(poll: Poll<L>, ranking: [Neighbor], ballots:
   }
 
   prove if leads_from(first, ballots) { poll.speaks_for_winner(ranking[first].position) }
-  if poll.speaks_for_winner(ranking[first].position) {
-    prove every at, other in ballots {
-      ballots.count_of(other) < ballots.count_of(ballots[first])
-        or (ballots.count_of(other) == ballots.count_of(ballots[first]) and first <= at)
-    } by {
-      prove poll.is_voter(ranking[at].position) and poll.labels[ranking[at].position] == other
-    }
-  }
 }
 
 proof fn leader_wins<L: Equal>(poll: Poll<L>, ranking: [Neighbor], ballots: [L], label: L) {
@@ -136,9 +120,6 @@ proof fn leader_wins<L: Equal>(poll: Poll<L>, ranking: [Neighbor], ballots: [L],
   } by {
     same_first_voter(poll, ranking, ballots, first)
   }
-
-  prove if leads(label, ballots) { poll.is_winner(label) }
-  prove if poll.is_winner(label) { leads(label, ballots) }
 }
 
 pub proof fn one_winner<L: Equal>(poll: Poll<L>, a: L, b: L) {
@@ -159,7 +140,6 @@ pub proof fn leader_is_winner<T, L: Equal>(
   claim leads(label, ballots_cast(ranking, poll.size, examples)) == poll.is_winner(label)
 
   ballots = ballots_cast(ranking, poll.size, examples)
-  prove poll.is_cast(ranking, ballots)
   leader_wins(poll, ranking, ballots, label)
 }
 
@@ -195,7 +175,6 @@ pub proof fn vote_is_outcome<T, L: Key + Copy + Owned>(
   claim poll.is_outcome(vote)
 
   count = voter_count(ranking, poll.size)
-  prove poll.is_cut(ranking, count)
   leader_is_winner(poll, ranking, examples, vote.label)
   sides_are_listed(poll, ranking, count, vote.label, true)
   sides_are_listed(poll, ranking, count, vote.label, false)
@@ -226,7 +205,6 @@ pub proof fn voters_are_counted<T, L: Equal>(
     == voters.count(voter => examples[voter.position].label != label)
 
   ballots = ballots_cast(ranking, poll.size, examples)
-  prove poll.is_cast(ranking, ballots)
   voters_come_first(poll, ranking, voters.size)
   count_by_rank(poll, ranking, position => poll.is_voter(position))
   count_within(ranking, voters.size, voter => poll.is_voter(voter.position))
