@@ -133,48 +133,53 @@ pub fn Calibrated.predict(self, value: T) -> Prediction<L> fails InvalidDistance
     )
   }
 
-  spec poll = @classifier.poll(value)
   ranking = @classifier.ranking(value)
   vote = hold_vote(ranking, @classifier.neighborhood_size, @classifier.examples)
-  proof vote_is_outcome(poll, ranking, @classifier.examples, vote)
-
   losers = @labels.filter(label => label != vote.label)
   doubted = losers.map(label => (label, doubt_of(label, ranking, @classifier)))
-  prove every (label, doubt) in doubted {
-    identical(doubt, doubt_in(poll, label)) and doubt.is_comparable()
-  }
-
-  prove every label: L {
-    doubted.count(pair => pair.0 == label) == losers.count(other => other == label)
-  }
-
   spec unordered = doubted
   ordered = doubted.sorted_by(((_, doubt)) => doubt)
-  prove every (label, doubt) in ordered {
-    identical(doubt, doubt_in(poll, label)) and doubt.is_comparable()
-  }
-
-  prove ordered.sorted((a, b) => a.1 < b.1)
   rivals = ordered.map(((label, doubt)) => Rival { label, level: level_of(doubt, @true_doubts) })
-  prove every at, rival in rivals {
-    identical(doubt_in(poll, rival.label), ordered[at].1)
-      and identical(rival.level, share_below(ordered[at].1, @true_doubts))
-  }
 
-  prove every label: L {
-    @labels.count(other => other == label) == Int(@labels.has(label))
-  }
+  spec poll = @classifier.poll(value)
+  proof {
+    vote_is_outcome(poll, ranking, @classifier.examples, vote)
 
-  prove every label: L {
-    losers.count(other => other == label) == Int(@labels.has(label) and label != vote.label)
-  }
+    // Each label keeps its own doubt through the sort.
+    prove every (label, doubt) in unordered {
+      identical(doubt, doubt_in(poll, label)) and doubt.is_comparable()
+    }
 
-  prove every label: L {
-    ordered.count(pair => pair.0 == label) == unordered.count(pair => pair.0 == label)
-  }
+    prove every (label, doubt) in ordered {
+      identical(doubt, doubt_in(poll, label)) and doubt.is_comparable()
+    }
 
-  prove every label: L {
-    ordered.count(pair => pair.0 == label) == rivals.count(rival => rival.label == label)
+    prove ordered.sorted((a, b) => a.1 < b.1)
+    prove every at, rival in rivals {
+      identical(doubt_in(poll, rival.label), ordered[at].1)
+        and identical(rival.level, share_below(ordered[at].1, @true_doubts))
+    }
+
+    // No step loses or repeats a label.
+    prove every label: L {
+      @labels.count(other => other == label) == Int(@labels.has(label))
+    }
+
+    prove every label: L {
+      losers.count(other => other == label) == Int(@labels.has(label) and label != vote.label)
+    }
+
+    prove every label: L {
+      unordered.count(pair => pair.0 == label) == losers.count(other => other == label)
+    }
+
+    prove every label: L {
+      ordered.count(pair => pair.0 == label) == unordered.count(pair => pair.0 == label)
+    }
+
+    prove every label: L {
+      ordered.count(pair => pair.0 == label) == rivals.count(rival => rival.label == label)
+    }
   }
 
   Prediction { vote, rivals }

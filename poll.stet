@@ -1,5 +1,6 @@
-// What a vote has to come to, for the claims on the public calls. None of this is ever run. It
-// neither sorts nor calls the code that it judges, and has to stay that way.
+// What a vote has to come to, for the claims on the public calls. None of this is ever run.
+// These definitions don't sort, and mustn't call the code that they judge, or one slip would change
+// both. The lemmas that connect them to that code are in the part.
 
 part proofs/poll
 
