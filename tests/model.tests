@@ -1,5 +1,7 @@
 // Compares the package, as a user sees it, with a slow model that calls none of its code.
-import nearvote { Calibrated, Classifier, Condensed, Example, Neighbor, Suspect, Vote }
+import nearvote {
+  Calibrated, Classifier, Condensed, Example, InvalidDistance, Neighbor, Suspect, Vote,
+}
 import random
 
 // There are few spots and labels, so that ties, duplicates and conflicts are common.
@@ -268,6 +270,33 @@ test "a condensed store only gets its reported conflicts wrong" (drawn: Drawn, r
     expect store.classify(example.value).supporters.map(voter => voter.position)
       == [store.positions[kept]]
   }
+}
+
+fn bad_between(a: Int, b: Int, from: Int, to: Int) -> F64 {
+  if a == from and b == to { -2.5 } else { apart(a, b, :plain) }
+}
+
+test "one bad distance anywhere is refused, and the failure says where" {
+  // Each value is its position, and the labels alternate so that condensing keeps them all.
+  examples = List.filled_by(12, value => Sample { value, label: value % 2 })
+  held_out = examples.map(example => Sample { ..example, value: example.value + 100 })
+  from = Size(each(0..12))
+  to = Size(each(0..12))
+  between = InvalidDistance { from, to, measured: -2.5 }
+  expect Classifier.new(examples, bad_between(_, _, from, to)) fails InvalidDistance(e)
+    and e == between
+  expect Condensed.new(examples, bad_between(_, _, from, to)) fails InvalidDistance(e)
+    and e == between
+
+  classifier = Classifier.new(examples, bad_between(_, _, from + 100, to))
+  expect Calibrated.new(classifier, held_out) fails InvalidDistance(e) and e == between
+
+  from_new = InvalidDistance { ..between, from: none }
+  store = Condensed.new(examples, bad_between(_, _, from + 100, to))
+  expect classifier.classify(from + 100) fails InvalidDistance(e) and e == from_new
+  expect Calibrated.new(classifier, []).predict(from + 100) fails InvalidDistance(e)
+    and e == from_new
+  expect store.classify(from + 100) fails InvalidDistance(e) and e == from_new
 }
 
 // Generated lists are too short for a large neighborhood, so the tests below are at the real size.
