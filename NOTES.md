@@ -26,4 +26,4 @@
 - A label that only the calibration set has can be offered, and counts as the most doubtful. An empty calibration set gets every label at any confidence above 0.
 - A confidence outside 0 to 1, or a `max_size` below 1, is the caller's mistake, and panics. `Confidence.of(x)` checks one from outside.
 - In a condensed store, the earlier of two equally near examples decides, so a caller who copies the examples out has to keep their order. The store isn't always the smallest possible.
-- If a distance puts an example above zero from itself, and that costs the example its label, condensing fails with `ApartFromItself`.
+- If a distance puts an example above zero from itself, and that costs the example its label, condensing fails with `ApartFromItself`. But if the example that decides is at zero distance, it's reported as a conflict, even if that one comes later.

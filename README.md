@@ -51,12 +51,23 @@ demo/main.stet is a fuller program, with records for values and a variant for la
 - **Cost.** Training, `suspects` and condensing each measure every pair of examples, and condensing holds those distances while it works. Classifying measures the distance to each example once. On short words under edit distance, making every call once takes a fraction of a second with 500 examples, and about 8 seconds and 300 MB with 5,000.
 
 ## What's proved
-The proofs are about calls that succeed. They're checked for Int values and labels, and for the demo's types.
-- An example isn't among its own voters, either when the sizes are scored or in a suspect's vote. Each suspect's label differs from that vote's.
-- Asking a prediction for higher confidence never removes a label, and the vote's winner is always offered.
-- Whatever the distance function, a condensed store gives an original example its own label exactly when it doesn't report a conflict for it. Each conflict is between different labels at zero distance.
-- Neighbors are ranked nearest first, a vote is among those that are no farther than the last in the neighborhood, and no label gets more votes than the winner. That `classify` and `predict` join these steps correctly is only tested.
-- No size in `trials` scored better than the one that's chosen. The scores themselves are only tested.
+These are proved for Int values and labels, with any number of examples and labels, and with any table of distances, even a lopsided one. poll.stet defines a vote without the package's code, and proved.stet has the rules that span several calls.
+- **Votes.** In the vote that `classify` or `predict` returns, or that comes with a suspect, an example votes exactly if fewer than `neighborhood_size` others are strictly nearer. Each voter is listed once, on its own side, nearest first and at its true distance. No label has more votes than the winner, and a tie goes to the nearest voter, and then the earliest.
+- **Evaluation.** An example never votes for itself. Each score in `trials` is the number of examples that get their own label from the others, and the chosen size is the smallest with the best score. The suspects are exactly the examples that the others outvote, each listed once.
+- **The offered labels.** The winner comes first. Any other label from either set is offered exactly if the calibration examples that were less doubtful, divided by n + 1, come to less than the confidence. Those follow from the least doubtful, with none repeated. Asking for higher confidence never removes a label.
+- **Coverage.** Take any pool of labeled values, and predict each one with all the others as the calibration set. The share whose true label is offered is at least the confidence, up to a float's rounding, where a label that was in neither set doesn't count as a miss. That gives the promised rate on new values only if your calibration set is a fair sample, which nothing can check.
+- **Condensing.** A store gives an original example its own label exactly when it doesn't report a conflict for it. Each conflict is between different labels at zero distance. The kept examples are in their original order, and `store.classify` reports the nearest of them, with its original position and true distance.
+- **Failures.** A call fails with `InvalidDistance` exactly if a distance that it needs is negative or a NaN, and training and condensing fail with `NoExamples` exactly if the list is empty. `ApartFromItself` needs an example that's above zero from itself. No call in the table above panics or runs forever, unless your distance does or memory runs out. `Confidence.of` accepts exactly the numbers from 0 to 1.
+
+Your own types and distance run the same generic code, but the proofs aren't repeated for them unless a claim of yours depends on them. A claim that rests on a `Classifier` or a `Calibrated` needs a distance that provably can't panic. So write `(F64(a) - F64(b)).abs()` there, since the `a - b` in the example above could overflow.
+
+## What's checked at run time
+Each distance is checked as it's measured. A confidence outside 0 to 1, or a `max_size` below 1, panics if you pass it without `Confidence.of` or `NeighborhoodSize.of`.
 
 ## What's only tested
-tests/model.tests compares the package with a slow, plain model, on generated examples with many ties and duplicates, and with lopsided and infinite distances. That covers the scores, how ties are broken, that no suspect is missed, exactly which labels are offered, and that the true label is among them as often as was asked. It's also only tested that valid input never fails or panics, and that condensing makes the store smaller. Each distance is checked as it's measured.
+- `Vote.share()`, and the order of the suspects.
+- That a label's votes count before its remoteness, when doubts are compared, and the order of labels that are equally doubtful.
+- Which example a conflict names as `other`, and the positions and the number in a failure.
+- That condensing makes the store smaller.
+
+tests/model.tests compares the package with a slow, plain model. It generates short lists with many ties and duplicates, up to a dozen labels, and lopsided and infinite distances. It also has fixed lists of 250 examples, one with a neighborhood of over 50 and one with forty labels. test/large.stet runs 1,500 words under edit distance, and test/importer.sh releases and runs the example above in a project of its own.
