@@ -62,6 +62,17 @@ test "a label that only the calibration set has can be offered" {
   expect calibrated.predict(2).labels(0.75) == [:red, :green, :blue]
 }
 
+test "a calibration value that matches an example doesn't get every label offered" {
+  // The last one is green, and right on top of a red example. That's no reason to doubt blue less.
+  calibrated = calibrated_on(line(overlapping) + line(".g"))
+  expect calibrated.predict(2).labels(0.9) == [:red, :green]
+}
+
+test "a value that matches an example is offered the nearer label first" {
+  calibrated = Calibrated.new(Classifier.new(line("bb........rr..gg"), gap), [])
+  expect calibrated.predict(11).labels(1.0) == [:red, :green, :blue]
+}
+
 test "zeros and infinities can be compared" {
   expect times_farther(0.0, -0.0) == 1.0 and times_farther(F64.infinity(), F64.infinity()) == 1.0
   expect times_farther(2.0, each(0.0, -0.0)) == F64.infinity()
