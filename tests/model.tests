@@ -238,6 +238,43 @@ test "the true label is offered as often with a dozen labels" (
   expect_coverage(varied_samples(drawn), varied_samples(pool), ruler, percent)
 }
 
+// The next two say which labels are plausible without the model, which shares the package's measure
+// of doubt and so would share a mistake in it. `walled` is left out of the first, since a true
+// label may be infinitely far there, and then nothing can be ruled out.
+test "a label that's far from everything is ruled out, if the calibration set is large enough" (
+  drawn: Drawn,
+  pool: Drawn,
+) {
+  remote = Sample { value: 1_000_000, label: 99 }
+  examples = samples(drawn) + [remote]
+  held_out = samples(pool).filter(sample => examples.any(other => other.label == sample.label))
+  ruler = each(Ruler.plain, :uphill, :coarse)
+  calibrated = Calibrated.new(Classifier.new(examples, apart(_, _, ruler)), held_out)
+  highest = F64(held_out.size) / F64(held_out.size + 1)
+  for value in spots_and_beyond {
+    expect not calibrated.predict(value).labels(highest).has(remote.label)
+  }
+}
+
+test "of labels with equal votes, the one with the nearer example is offered first" (
+  drawn: Varied,
+  ruler: Ruler,
+) {
+  examples = varied_samples(drawn)
+  calibrated = Calibrated.new(Classifier.new(examples, apart(_, _, ruler)), [])
+  for value in spots_and_beyond {
+    prediction = calibrated.predict(value)
+    standings = prediction.labels(1.0)[1..].map(label => {
+      votes = prediction.vote.dissenters.count(voter => examples[voter.position].label == label)
+      own = examples.filter(example => example.label == label)
+      nearest = own.map(example => apart(value, example.value, ruler)).min()
+      (-votes, nearest else panic("each label has an example"))
+    })
+
+    expect standings == standings.sorted()
+  }
+}
+
 test "a condensed store answers with its nearest example, however far" (
   drawn: Drawn,
   ruler: Ruler,
