@@ -22,7 +22,7 @@
 - Training and condensing fail with `NoExamples` on an empty list. With one example, the size is 1, and there are no trials and no suspects.
 - A label's only example is always a suspect, if there are other examples.
 - Suspects that are outvoted by the same share are listed in the examples' order.
-- Labels are offered by their share of the vote, and then by how near their nearest example is, relative to the nearest of any label. Any that still tie keep the order in which they first appear, in the examples and then in the calibration set.
+- Labels are offered by their share of the vote, and then by how much farther their nearest example is than the nearest of any label. That's a difference of distances, so a value that matches an example is treated like any other. Any that still tie keep the order in which they first appear, in the examples and then in the calibration set.
 - A label that only the calibration set has can be offered, and counts as the most doubtful. An empty calibration set gets every label at any confidence above 0.
 - A confidence outside 0 to 1, or a `max_size` below 1, is the caller's mistake, and panics. `Confidence.of(x)` checks one from outside.
 - In a condensed store, the earlier of two equally near examples decides, so a caller who copies the examples out has to keep their order. The store isn't always the smallest possible.

@@ -39,8 +39,8 @@ pub fn Prediction.labels(self, confidence: Confidence) -> List<L> {
 
 // `against` is the share of the voters that didn't vote for a label. That alone is too coarse, as
 // a small neighborhood gives most labels no votes, and they'd be offered all together or not at
-// all. So ties go by `remoteness`: how many times farther the label's nearest example is than the
-// nearest of any label.
+// all. So ties go by `remoteness`: how much farther the label's nearest example is than the nearest
+// of any label. It isn't a ratio, since the nearest is at zero whenever a value matches an example.
 internal type Doubt { against: F64, remoteness: F64 }
 
 pub Doubt is Ordered
@@ -216,12 +216,19 @@ fn doubt_of<T: Owned + Copy, L: Owned + Copy + Key>(
   // A label that only the calibration set has is as doubtful as can be.
   closest = ranking.first_where(neighbor => examples[neighbor.position].label == label)
     else return Doubt { against, remoteness: F64.infinity() }
-  Doubt { against, remoteness: times_farther(closest.distance, ranking[0].distance) }
+  Doubt { against, remoteness: farther_by(closest.distance, ranking[0].distance) }
 }
 
-// Dividing two zeros or two infinities would give a NaN, and a zero may have a minus sign.
-fn times_farther(far: F64, near: F64) -> F64 {
-  if far == near { 1.0 } else { far / near.abs() }
+// Subtracting one infinity from another would give a NaN.
+fn farther_by(far: F64, near: F64) -> F64 {
+  claim if far >= near { result >= 0.0 }
+
+  // The sign of a zero makes no difference.
+  claim every a: F64, b: F64 {
+    if a == far and b == near and a != b { identical(result, a - b) }
+  }
+
+  if far == near { 0.0 } else { far - near }
 }
 
 // The claims above are written in terms of these definitions.
@@ -239,7 +246,7 @@ spec fn remoteness_in<L: Equal>(poll: Poll<L>, label: L) -> F64 {
   own = poll.candidates().filter(position => poll.has_label(position, label))
   far = poll.least_distance(own) else return F64.infinity()
   near = poll.least_distance(poll.candidates()) else far
-  if far == near { 1.0 } else { far / near.abs() }
+  if far == near { 0.0 } else { far - near }
 }
 
 internal spec fn share_below(doubt: Doubt, true_doubts: [Doubt]) -> F64 {

@@ -74,8 +74,9 @@ test "a value that matches an example is offered the nearer label first" {
 }
 
 test "zeros and infinities can be compared" {
-  expect times_farther(0.0, -0.0) == 1.0 and times_farther(F64.infinity(), F64.infinity()) == 1.0
-  expect times_farther(2.0, each(0.0, -0.0)) == F64.infinity()
+  expect farther_by(0.0, -0.0) == 0.0 and farther_by(F64.infinity(), F64.infinity()) == 0.0
+  expect farther_by(2.0, each(0.0, -0.0)) == 2.0
+  expect farther_by(F64.infinity(), 2.0) == F64.infinity()
 }
 
 fn gap_below_ten(a: Int, b: Int) -> F64 {

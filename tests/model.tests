@@ -139,7 +139,7 @@ fn model_doubt(sample: Sample, examples: [Sample], size: Int, ruler: Ruler) -> (
   far = own.map(example => apart(sample.value, example.value, ruler)).min()
     else return (against, F64.infinity())
   near = apart(sample.value, examples[voters[0]].value, ruler)
-  (against, if far == near { 1.0 } else { far / near })
+  (against, if far == near { 0.0 } else { far - near })
 }
 
 // Expects the winner, and then each label that's within the textbook threshold, least doubtful
