@@ -54,12 +54,12 @@ demo/main.stet is a fuller program, with records for values and a variant for la
 These are proved for Int values and labels, with any number of examples and labels, and with any table of distances, even a lopsided one. poll.stet defines a vote without the package's code, and proved.stet has the rules that span several calls.
 - **Votes.** In the vote that `classify` or `predict` returns, or that comes with a suspect, an example votes exactly if fewer than `neighborhood_size` others are strictly nearer. Each voter is listed once, on its own side, nearest first and at its true distance. No label has more votes than the winner, and a tie goes to the nearest voter, and then the earliest.
 - **Evaluation.** An example never votes for itself. Each score in `trials` is the number of examples that get their own label from the others, and the chosen size is the smallest with the best score. The suspects are exactly the examples that the others outvote, each listed once.
-- **The offered labels.** The winner comes first. Any other label from either set is offered exactly if the calibration examples that were less doubtful, divided by n + 1, come to less than the confidence. Those follow from the least doubtful, with none repeated. Asking for higher confidence never removes a label.
-- **Coverage.** Take any pool of labeled values, and predict each one with all the others as the calibration set. The share whose true label is offered is at least the confidence, up to a float's rounding, where a label that was in neither set doesn't count as a miss. That gives the promised rate on new values only if your calibration set is a fair sample, which nothing can check.
+- **The offered labels.** A label is more doubtful the smaller its share of the vote, and then the farther its nearest example is beyond the nearest of any label. The winner comes first. Any other label from either set is offered exactly if the calibration examples that were less doubtful, divided by n + 1, come to less than the confidence. Those follow from the least doubtful, with none repeated. Asking for higher confidence never removes a label.
+- **Coverage.** Take any pool of labeled values, and predict each one with all the others as the calibration set. The share whose true label is offered is at least the confidence, up to a float's rounding, where a label that was in neither set doesn't count as a miss. That gives the promised rate on new values only if you've seen every label, and your calibration set is a fair sample that the classifier wasn't trained on. The package can't check either.
 - **Condensing.** A store gives an original example its own label exactly when it doesn't report a conflict for it. Each conflict is between different labels at zero distance. The kept examples are in their original order, and `store.classify` reports the nearest of them, with its original position and true distance.
-- **Failures.** A call fails with `InvalidDistance` exactly if a distance that it needs is negative or a NaN, and training and condensing fail with `NoExamples` exactly if the list is empty. `ApartFromItself` needs an example that's above zero from itself. No call in the table above panics or runs forever, unless your distance does or memory runs out. `Confidence.of` accepts exactly the numbers from 0 to 1.
+- **Failures.** A call fails with `InvalidDistance` exactly if a distance that it measures is negative or a NaN. For training and condensing, that includes each example's distance to itself. Those two fail with `NoExamples` exactly if the list is empty. `ApartFromItself` needs an example that's above zero from itself. Given a valid confidence and `max_size`, no call in the table above panics or runs forever, unless your distance does or memory runs out. `Confidence.of` accepts exactly the numbers from 0 to 1.
 
-Your own types and distance run the same generic code, but the proofs aren't repeated for them unless a claim of yours depends on them. A claim that rests on a `Classifier` or a `Calibrated` needs a distance that provably can't panic. So write `(F64(a) - F64(b)).abs()` there, since the `a - b` in the example above could overflow.
+Your own types and distance run the same generic code, but the proofs aren't repeated for them unless a claim of yours depends on them. A claim that rests on a `Classifier` or a `Calibrated` needs a distance that provably can't panic. So write `(F64(a) - F64(b)).abs()` there, since the `a - b` in the example above could overflow. A module with `must not panic` can't call the package, but a function with `claim never panics` can.
 
 ## What's checked at run time
 Each distance is checked as it's measured. A confidence outside 0 to 1, or a `max_size` below 1, panics if you pass it without `Confidence.of` or `NeighborhoodSize.of`.
@@ -67,7 +67,9 @@ Each distance is checked as it's measured. A confidence outside 0 to 1, or a `ma
 ## What's only tested
 - `Vote.share()`, and the order of the suspects.
 - That a label's votes count before its remoteness, when doubts are compared, and the order of labels that are equally doubtful.
-- Which example a conflict names as `other`, and the positions and the number in a failure.
+- That a label that's far from everything is ruled out, given enough calibration examples.
+- Which example a conflict names as `other`, and that it gets that one's label.
+- That `ApartFromItself` comes only when an example would lose its label, and the positions and the number in a failure.
 - That condensing makes the store smaller.
 
 tests/model.tests compares the package with a slow, plain model. It generates short lists with many ties and duplicates, up to a dozen labels, and lopsided and infinite distances. It also has fixed lists of 250 examples, one with a neighborhood of over 50 and one with forty labels. test/large.stet runs 1,500 words under edit distance, and test/importer.sh releases and runs the example above in a project of its own.
