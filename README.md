@@ -44,10 +44,13 @@ demo/main.stet is a fuller program, with records for values and a variant for la
 | `store.classify(value)` | A `Vote` by the nearest kept example alone. |
 
 ## Using it well
-- **The distance** is a named function, and may have stored arguments, as in `weighted(_, _, weights)`. It gets the value that's being classified first, and needn't be symmetric. It may be infinite. A negative number or a NaN fails with `InvalidDistance`, so use `max(d, 0.0)` if rounding can take yours below zero, as it can a cosine distance.
+- **The distance** is a named function, and may have stored arguments, as in `weighted(_, _, weights)`. It gets the value that's being classified first, and needn't be symmetric. It may be infinite. A negative number or a NaN fails with `InvalidDistance`, so use `max(d, 0.0)` if rounding can take yours below zero.
+- **Only zero is zero.** Rounding often leaves a cosine distance about 1e-16 to either side of it, and then duplicates aren't seen as duplicates, and condensing can fail with `ApartFromItself`. So have a cosine distance return 0 for anything below about 1e-12.
+- **A duplicate is another example,** and votes when its twin is left out. Rows that were copied by accident inflate the scores in `trials` and hide suspects, so remove them first.
+- **Keeping the calibration set apart** from the classifier's examples is your job, since the package can't tell a reused example from a duplicate. One that's reused votes for its own copy, and too few labels are offered: with a neighborhood of 1, asking for 90% got 57%.
 - **A confidence of 0.9** means that the true label is offered for at least 90% of values, on average, and not for each value or each label. That holds if the calibration set is a fair sample of the values to come, so shuffle your data before you split it, and don't remove the hard cases. With n calibration examples, a confidence above n / (n + 1) gets every label: 0.9 needs at least 9, and 0.99 needs 99. A label that's in neither set is never offered, so the rate is lower if new labels keep turning up.
 - **A conflict** is an example whose label differs from that of the earliest example at zero distance from it. The store gives it the earliest one's label, however many others disagree.
-- **Condensing** keeps the nearest neighbor's answers for the original examples, wrong labels included, so remove real mistakes first. For a new value, the store's answer may differ from the full list's.
+- **Condensing** keeps the single nearest neighbor's answers for the original examples, and not those of the classifier's larger vote. That includes wrong labels, so remove real mistakes first. For a new value, the store's answer may differ from the full list's.
 - **To save a store,** keep its `examples` in order, and answer with the first of the nearest. Don't pass them to `Condensed.new` or `Classifier.new` again, as either can lose some of the original examples' labels.
 - **Cost.** Training, `suspects` and condensing each measure every pair of examples, and condensing holds those distances while it works. Classifying measures the distance to each example once, and `predict` also looks through the examples once for each label. On short words under edit distance, making every call once takes a fraction of a second with 500 examples, and about 8 seconds and 300 MB with 5,000.
 
