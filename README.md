@@ -6,7 +6,7 @@ Add it with `stet add PATH/TO/nearvote me/nearvote`, and then:
 ```stet
 import me/nearvote { Calibrated, Classifier, Condensed, Example }
 
-fn difference(a: Int, b: Int) -> F64 { F64((a - b).abs()) }
+fn difference(a: Int, b: Int) -> F64 { (F64(a) - F64(b)).abs() }
 
 fn weighed(label: Str, grams: [Int]) -> List<Example<Int, Text>> {
   grams.map(value => Example<Int, Text> { value, label })
@@ -63,7 +63,7 @@ These are proved for Int values and labels, with any number of examples and labe
 - **Condensing.** A store gives an original example its own label exactly when it doesn't report a conflict for it. Each conflict is between different labels at zero distance. The kept examples are in their original order, and `store.classify` reports the nearest of them, with its original position and true distance.
 - **Failures.** A call fails with `InvalidDistance` exactly if a distance that it measures is negative or a NaN. For training and condensing, that includes each example's distance to itself. Those two fail with `NoExamples` exactly if the list is empty. `ApartFromItself` needs an example that's above zero from itself. Given a valid confidence and `max_size`, no call in the table above panics or runs forever, unless your distance does or memory runs out. `Confidence.of` accepts exactly the numbers from 0 to 1.
 
-Your own types and distance run the same generic code, but the proofs aren't repeated for them unless a claim of yours depends on them. A claim that rests on a `Classifier` or a `Calibrated` needs a distance that provably can't panic. So write `(F64(a) - F64(b)).abs()` there, since the `a - b` in the example above could overflow. A module with `must not panic` can't call the package, but a function with `claim never panics` can.
+Your own types and distance run the same generic code, but the proofs aren't repeated for them unless a claim of yours depends on them. A claim that rests on a `Classifier` or a `Calibrated` needs a distance that provably can't panic. The example's can't, but `F64((a - b).abs())` could overflow. A program with such a distance can still be released, if it makes no such claim. A module with `must not panic` can't call the package, but a function with `claim never panics` can.
 
 ## What's checked at run time
 Each distance is checked as it's measured. A confidence outside 0 to 1, or a `max_size` below 1, panics if you pass it without `Confidence.of` or `NeighborhoodSize.of`.
@@ -76,4 +76,4 @@ Each distance is checked as it's measured. A confidence outside 0 to 1, or a `ma
 - That `ApartFromItself` comes only when an example would lose its label, and the positions and the number in a failure.
 - That condensing makes the store smaller.
 
-tests/model.tests compares the package with a slow, plain model. It generates short lists with many ties and duplicates, up to a dozen labels, and lopsided and infinite distances. It also has fixed lists of 250 examples, one with a neighborhood of over 50 and one with forty labels. test/large.stet runs 1,500 words under edit distance, and test/importer.sh releases and runs the example above in a project of its own.
+tests/model.tests compares the package with a slow, plain model. It generates short lists with many ties and duplicates, up to a dozen labels, and lopsided and infinite distances. It also has fixed lists of 250 examples, one with a neighborhood of over 50 and one with forty labels. test/large.stet runs 1,500 words under edit distance, and test/importer.sh releases and runs the example above in a project of its own, both as it is and with a distance that can overflow.
