@@ -4,7 +4,14 @@ A Stet package that classifies any value by a vote of its nearest labeled exampl
 Add it with `stet add PATH/TO/nearvote me/nearvote`, and then:
 
 ```stet
-import me/nearvote { Calibrated, Classifier, Condensed, Example }
+import json { Json }
+import me/nearvote { Calibrated, Classifier, Condensed, Conflict, Example }
+
+data Saved is Json {
+  examples: List<Example<Int, Text>>,
+  positions: List<Size>,
+  conflicts: List<Conflict>,
+}
 
 fn difference(a: Int, b: Int) -> F64 { (F64(a) - F64(b)).abs() }
 
@@ -28,6 +35,14 @@ fn main() {
 
   store = Condensed.new(examples, difference)
   Console.print("{store.examples.size} kept")  // 5 kept
+
+  // Save the store's three parts, and later restore it with the same distance.
+  text = json.encode(
+    Saved { examples: store.examples, positions: store.positions, conflicts: store.conflicts }
+  )
+  saved = json.decode<Saved>(text)
+  restored = Condensed.restore(saved.examples, saved.positions, saved.conflicts, difference)
+  Console.print(restored.classify(67).label)  // lemon
 }
 ```
 
@@ -41,6 +56,7 @@ demo/main.stet is a fuller program, with records for values and a variant for la
 | `Calibrated.new(classifier, held_out)` | A calibrated classifier. |
 | `calibrated.predict(value)` | A `Prediction`: its `vote`, and `labels(confidence)` for any confidence from 0 to 1. The winner always comes first. |
 | `Condensed.new(examples, distance)` | A smaller store: the `examples` that it kept, their original `positions`, and the `conflicts`. |
+| `Condensed.restore(examples, positions, conflicts, distance)` | The store that those parts came from. It measures no distance. |
 | `store.classify(value)` | A `Vote` by the nearest kept example alone. |
 
 ## Using it well
@@ -51,7 +67,7 @@ demo/main.stet is a fuller program, with records for values and a variant for la
 - **A confidence of 0.9** means that the true label is offered for at least 90% of values, on average, and not for each value or each label. That holds if the calibration set is a fair sample of the values to come, so shuffle your data before you split it, and don't remove the hard cases. With n calibration examples, a confidence above n / (n + 1) gets every label: 0.9 needs at least 9, and 0.99 needs 99. A label that's in neither set is never offered, so the rate is lower if new labels keep turning up.
 - **A conflict** is an example whose label differs from that of the earliest example at zero distance from it. The store gives it the earliest one's label, however many others disagree.
 - **Condensing** keeps the single nearest neighbor's answers for the original examples, and not those of the classifier's larger vote. That includes wrong labels, so remove real mistakes first. For a new value, the store's answer may differ from the full list's.
-- **To save a store,** keep its `examples` in order, and answer with the first of the nearest. Don't pass them to `Condensed.new` or `Classifier.new` again, as either can lose some of the original examples' labels.
+- **To save a store,** write out its `examples`, `positions` and `conflicts` in any format that keeps their order, and give them to `Condensed.restore` with the same distance, as above. With no examples, that fails with `NoExamples`. Otherwise it fails with `InvalidPositions` if the positions aren't one for each example (`:wrong_count`) or don't strictly rise (`:not_rising`). It doesn't check the conflicts, and can't tell whether the distance is the same.
 - **Cost.** Training, `suspects` and condensing each measure every pair of examples, and condensing holds those distances while it works. Classifying measures the distance to each example once, and `predict` also looks through the examples once for each label. On short words under edit distance, making every call once takes a fraction of a second with 500 examples, and about 8 seconds and 300 MB with 5,000.
 
 ## What's proved

@@ -21,6 +21,21 @@ ApartFromItself is Shown {
   }
 }
 
+// A saved store's positions aren't one for each example, or don't strictly rise. `at` is the index,
+// in the list of positions, of the first that isn't above the one before it.
+pub type InvalidPositions = wrong_count(positions: Size, examples: Size) | not_rising(at: Size)
+
+InvalidPositions is Shown {
+  fn text(self) -> Text {
+    match self {
+      :wrong_count(positions, examples) => {
+        "the number of positions is {positions}, but has to be {examples}, one for each example"
+      }
+      :not_rising(at) => "the positions have to rise strictly, but the one at index {at} doesn't"
+    }
+  }
+}
+
 // `examples` are those that were kept, in their original order, and `positions` says where each
 // was in the original list. The order matters, since the earlier of two equally near examples
 // decides. `conflicts` are the original examples that get another label.
@@ -31,6 +46,7 @@ pub type Condensed<T: Owned + Copy, L: Owned + Copy + Key> {
   distance: fn(T, T) -> F64,
 }
   claim @positions.size == @examples.size > 0
+  claim @positions.strictly_sorted((a, b) => a < b)
 
 // Picks the examples to keep. They're few if the labels form clusters, though not always the fewest
 // possible. While it works, it holds the distance between every two examples, at 8 bytes each.
@@ -101,6 +117,37 @@ pub fn Condensed.new(examples: [Example<T, L>], take distance: fn(T, T) -> F64) 
   }
 
   store
+}
+
+// Makes a store again from the parts of one that was saved, and measures no distance. With the same
+// distance, it answers as that one did. The conflicts aren't checked, since no answer uses them.
+pub fn Condensed.restore(
+  take examples: List<Example<T, L>>,
+  take positions: List<Size>,
+  take conflicts: List<Conflict>,
+  take distance: fn(T, T) -> F64,
+) -> Condensed<T, L> fails NoExamples | InvalidPositions {
+  claim (fails NoExamples) == (old examples).is_empty()
+  claim succeeds
+    == ((old positions).size == (old examples).size > 0
+      and (old positions).strictly_sorted((a, b) => a < b))
+  claim if succeeds {
+    identical(result.examples, old examples)
+      and identical(result.positions, old positions)
+      and identical(result.conflicts, old conflicts)
+      and identical(result.distance, old distance)
+  }
+
+  if examples.is_empty() { fail NoExamples {} }
+  if positions.size != examples.size {
+    fail InvalidPositions.wrong_count(positions: positions.size, examples: examples.size)
+  }
+
+  for at in 1..positions.size {
+    if positions[at] <= positions[at - 1] { fail InvalidPositions.not_rising(at) }
+  }
+
+  Condensed { examples, positions, conflicts, distance }
 }
 
 // Returns the label of the nearest example that was kept, which is the vote's only supporter. Its

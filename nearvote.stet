@@ -28,3 +28,4 @@ pub type Conflict = condensing.Conflict
 pub type NoExamples = neighbors.NoExamples
 pub type InvalidDistance = neighbors.InvalidDistance
 pub type ApartFromItself = condensing.ApartFromItself
+pub type InvalidPositions = condensing.InvalidPositions

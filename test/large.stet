@@ -61,6 +61,11 @@ fn main() {
     check((store.classify(example.value).label == example.label) != is_conflict, "labels are kept")
   }
 
+  restored = Condensed.restore(store.examples, store.positions, store.conflicts, edit_distance)
+  for example in examples + garbled(200, edit rng) {
+    check(restored.classify(example.value) == store.classify(example.value), "it's restored")
+  }
+
   Console.print(
     "size {classifier.neighborhood_size}, correct {correct}, covered {covered}, "
       + "offered {offered}, kept {store.examples.size}, conflicts {store.conflicts.size}"

@@ -1,0 +1,141 @@
+// Restores saved stores, by the names that a caller uses.
+import json { Json }
+import nearvote {
+  Classifier, Condensed, Conflict, Example, InvalidDistance, InvalidPositions, Neighbor, NoExamples,
+  Vote,
+}
+
+type Fruit = lime | lemon
+
+fn difference(a: Int, b: Int) -> F64 { (F64(a) - F64(b)).abs() }
+
+fn weighed(label: Fruit, grams: [Int]) -> List<Example<Int, Fruit>> {
+  grams.map(value => Example { value, label })
+}
+
+fn answer<L: Owned + Copy>(label: L, position: Size, distance: F64) -> Vote<L> {
+  Vote { label, supporters: [Neighbor { position, distance }], dissenters: [] }
+}
+
+type Color = red | green
+
+fn blocks(a: (Int, Int), b: (Int, Int)) -> F64 { difference(a.0, b.0) + difference(a.1, b.1) }
+
+test "a restored store keeps a label that a classifier of its examples would lose" {
+  examples: List<Example<(Int, Int), Color>> = [
+    Example { value: (1, 0), label: :red },
+    Example { value: (0, 1), label: :green },
+    Example { value: (2, 1), label: :green },
+    Example { value: (1, 1), label: :red },
+  ]
+  store = Condensed.new(examples, blocks)
+  expect store.positions == [0, 1, 2]
+  expect Classifier.new(store.examples, blocks, max_size: 1).classify((1, 1)).label == :green
+
+  restored = Condensed.restore(store.examples, store.positions, store.conflicts, blocks)
+  expect restored.classify((1, 1)) == answer(Color.red, 0, 1.0)
+}
+
+fn five_fruits() -> List<Example<Int, Fruit>> {
+  weighed(:lime, [55, 64, 70]) + weighed(:lemon, [66, 95])
+}
+
+test "a restored store answers with the original positions" {
+  store = Condensed.restore(five_fruits(), [0, 2, 3, 5, 6], [], difference)
+  expect store.classify(67) == answer(Fruit.lemon, 5, 1.0)
+  expect store.classify(68) == answer(Fruit.lime, 3, 2.0)
+}
+
+fn nan_to_66(a: Int, b: Int) -> F64 {
+  if b == 66 { 0.0 / 0.0 } else { difference(a, b) }
+}
+
+test "a bad distance isn't met until a value is classified" {
+  store = Condensed.restore(five_fruits(), [0, 2, 3, 5, 6], [], nan_to_66)
+  expect store.classify(58) fails InvalidDistance { from: none, to: 5, .. }
+}
+
+fn forbidden(_a: Int, _b: Int) -> F64 { panic("no distance should be measured") }
+
+test "restoring measures no distance" {
+  expect Condensed.restore(five_fruits(), [0, 2, 3, 5, 6], [], forbidden) succeeds
+}
+
+fn three_limes() -> List<Example<Int, Fruit>> { weighed(:lime, [55, 60, 64]) }
+
+test "the parts are kept as given, even examples that condensing would drop" {
+  conflicts: List<Conflict> = [Conflict { position: 7, other: 4 }]
+  store = Condensed.restore(three_limes(), [0, 4, 9], conflicts, difference)
+  expect store.examples == three_limes() and store.positions == [0, 4, 9]
+  expect store.conflicts == conflicts
+  expect store.classify(63) == answer(Fruit.lime, 9, 1.0)
+}
+
+test "any conflicts are accepted, and positions of any size" (conflicts: List<Conflict>) {
+  store = Condensed.restore(three_limes(), [0, 4, 1 << 56], conflicts, difference)
+  expect store.conflicts == conflicts and store.classify(63) == answer(Fruit.lime, 1 << 56, 1.0)
+}
+
+fn restore_limes(positions: List<Size>) {
+  _ = Condensed.restore(three_limes(), positions, [], difference)
+}
+
+test "positions that aren't one for each example are refused" {
+  expect restore_limes([]) fails InvalidPositions(:wrong_count(0, 3))
+  expect restore_limes([0, 4]) fails InvalidPositions(:wrong_count(2, 3))
+  expect restore_limes([0, 4, 4, 9]) fails InvalidPositions(:wrong_count(4, 3))
+}
+
+test "positions that don't strictly rise are refused, at the first that doesn't" {
+  expect restore_limes([0, 4, 4]) fails InvalidPositions(:not_rising(2))
+  expect restore_limes([4, 0, 9]) fails InvalidPositions(:not_rising(1))
+  expect restore_limes([9, 4, 0]) fails InvalidPositions(:not_rising(1))
+}
+
+test "the failure says what's wrong with the positions" {
+  expect "{InvalidPositions.wrong_count(positions: 2, examples: 3)}"
+    == "the number of positions is 2, but has to be 3, one for each example"
+  expect "{InvalidPositions.not_rising(2)}"
+    == "the positions have to rise strictly, but the one at index 2 doesn't"
+}
+
+test "no examples are refused, whatever the positions are" (positions: List<Size>) {
+  expect Condensed.restore(weighed(:lime, []), positions, [], difference) fails NoExamples {}
+}
+
+// There are few weights, so that ties, duplicates and conflicts are common.
+type Grams = Int where 0 <= it <= 7
+type Drawn = List<(Grams, Fruit)> where 1 <= it.size <= 12
+
+data Saved is Json {
+  examples: List<Example<Int, Fruit>>,
+  positions: List<Size>,
+  conflicts: List<Conflict>,
+}
+
+// From 100, this is negative to any weight above 3.
+fn bad_from_100(a: Int, b: Int) -> F64 {
+  if a == 100 { F64(3 - b) } else { difference(a, b) }
+}
+
+test "a store that's been through a file answers and fails as it did" (drawn: Drawn) {
+  store =
+    Condensed.new(drawn.map(((value, label)) => Example<Int, Fruit> { value, label }), bad_from_100)
+  text = json.encode(Saved {
+    examples: store.examples,
+    positions: store.positions,
+    conflicts: store.conflicts,
+  })
+
+  saved = json.decode<Saved>(text)
+  restored = Condensed.restore(saved.examples, saved.positions, saved.conflicts, bad_from_100)
+  expect restored.conflicts == store.conflicts
+  for value in -1..=100 {
+    vote = store.classify(value) catch failure {
+      expect restored.classify(value) fails InvalidDistance(e) and e == failure
+      continue
+    }
+
+    expect restored.classify(value) == vote
+  }
+}
