@@ -65,7 +65,8 @@ demo/main.stet is a fuller program, with records for values and a variant for la
 - **A duplicate is another example,** and votes when its twin is left out. Rows that were copied by accident inflate the scores in `trials` and hide suspects, so remove them first.
 - **Keeping the calibration set apart** from the classifier's examples is your job, since the package can't tell a reused example from a duplicate. One that's reused votes for its own copy, and too few labels are offered: with a neighborhood of 1, asking for 90% got 57%.
 - **A confidence of 0.9** means that the true label is offered for at least 90% of values, on average, and not for each value or each label. That holds if the calibration set is a fair sample of the values to come, so shuffle your data before you split it, and don't remove the hard cases. With n calibration examples, a confidence above n / (n + 1) gets every label: 0.9 needs at least 9, and 0.99 needs 99. A label that's in neither set is never offered, so the rate is lower if new labels keep turning up.
-- **A conflict** is an example whose label differs from that of the earliest example at zero distance from it. The store gives it the earliest one's label, however many others disagree.
+- **A conflict** is an example that the store gives another label. Examples at zero distance from each other form a group of duplicates, and the store gives the whole group the label that most of them have. A tie goes to the tied label that appears first in the group. The members with any other label are the `conflicts`, in the examples' order, and each one's `other` is the group's earliest member with the winning label.
+- **Some distances make no such groups,** being zero one way only, or in a chain, or above zero from an example to itself. This rule covers them, and comes to the majority wherever there is a group. The examples take turns, from the one that's at zero from the most examples of its own label, and then the earliest. One is set aside if it's at zero from one with another label that has had its turn and stayed. Each example then gets the label of the nearest that stayed, or the earliest of those that are equally near. An example that loses its label this way is a conflict if that one is at zero distance. If it's farther, condensing fails with `ApartFromItself`, which can only happen to an example that's above zero from itself.
 - **Condensing** keeps the single nearest neighbor's answers for the original examples, and not those of the classifier's larger vote. That includes wrong labels, so remove real mistakes first. For a new value, the store's answer may differ from the full list's.
 - **To save a store,** write out its `examples`, `positions` and `conflicts` in any format that keeps their order, and give them to `Condensed.restore` with the same distance, as above. With no examples, that fails with `NoExamples`. Otherwise it fails with `InvalidPositions` if the positions aren't one for each example (`:wrong_count`) or don't strictly rise (`:not_rising`). It doesn't check the conflicts, and can't tell whether the distance is the same.
 - **Cost.** Training, `suspects` and condensing each measure every pair of examples, and condensing holds those distances while it works. Classifying measures the distance to each example once, and `predict` also looks through the examples once for each label. On short words under edit distance, making every call once takes a fraction of a second with 500 examples, and about 8 seconds and 300 MB with 5,000.

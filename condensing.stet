@@ -1,14 +1,14 @@
 // Shrinks a store of examples, without changing what the nearest neighbor says about any of them.
 //
-// This is Hart's condensed nearest neighbor rule, with one change. Where the store gets an example
-// wrong, Hart adds that example, and this adds its nearest neighbor in the full list. That's the
-// example itself, unless an earlier one is at zero distance, so conflicts can't bloat the store.
+// This is Hart's condensed nearest neighbor rule, with one change. Duplicates that are outvoted are
+// set aside first, and an example's decider is the nearest of those that stay. Where the store gets
+// an example wrong, Hart adds that example, and this adds its decider, so conflicts can't bloat it.
 import ./neighbors { Distance, Example, InvalidDistance, Neighbor, NoExamples, measure }
 import ./poll { all_measurable }
 import ./voting { Vote }
 
-// The example at `position` is at zero distance from the earlier one at `other`, whose label is
-// different. No store could get both right, so it's given the earlier one's label.
+// The example at `position` is at zero distance from the one at `other`, and is given that one's
+// label in place of its own. Among duplicates, `other` is the earliest with the winning label.
 pub data Conflict { position: Size, other: Size }
 
 // The distance function puts this example at some distance from itself, and one with another label
@@ -92,28 +92,23 @@ pub fn Condensed.new(examples: [Example<T, L>], take distance: fn(T, T) -> F64) 
 
   rows = measure_all(examples, distance)
   labels = examples.map(example => example.label)
-  conflicts = find_conflicts(rows, labels)
-  is_kept = choose(rows, labels)
+  stays = settle_duplicates(rows, labels)
+  deciders = find_deciders(rows, stays)
+  conflicts = find_conflicts(rows, labels, deciders)
+  is_kept = choose(rows, labels, deciders)
   positions = positions_of(is_kept)
   kept = positions.map(position => examples[position])
   store = Condensed { examples: kept, positions, conflicts, distance }
 
-  // The store answers each example as its nearest neighbor in the full list does.
+  // The store gives each example its decider's label.
   prove every position, example in examples {
     every at in 0..store.positions.size {
       if store.is_nearest(at, example.value) {
-        labels[store.positions[at]] == labels[nearest(rows[position])]
+        labels[store.positions[at]] == labels[deciders[position]]
       }
     }
   } by {
-    nearest_kept_agrees(
-      rows[position],
-      labels,
-      is_kept,
-      store.positions,
-      at,
-      nearest(rows[position]),
-    )
+    nearest_kept_agrees(rows[position], labels, is_kept, store.positions, at, deciders[position])
   }
 
   store
@@ -214,16 +209,65 @@ fn measure_all<T, L>(examples: [Example<T, L>], distance: fn(T, T) -> F64) -> Li
   rows
 }
 
-fn find_conflicts<L: Key>(rows: [List<Distance>], labels: [L]) -> List<Conflict> {
+// Says which examples stay, and may decide a label. They take turns, from the one with the most
+// support, and then the earliest. One is set aside if it's at zero from one with another label that
+// has stayed. So in a group of duplicates, just those with the winning label stay. And with any
+// distance at all, one that's set aside is at zero from one that stays, which a plain vote at each
+// example wouldn't ensure.
+fn settle_duplicates<L: Key>(rows: [List<Distance>], labels: [L]) -> List<Bool> {
   proved require is_square(rows, labels.size)
 
+  supports = List.filled_by(rows.size, at => support_for(labels[at], rows[at], labels))
+  turns = List.filled_by(rows.size, at => at).sorted_by(at => -supports[at])
+  var stays = List.filled(rows.size, false)
+  for position in turns {
+    stays[position] = not is_opposed(labels[position], rows[position], labels, stays)
+  }
+
+  stays
+}
+
+// Counts the examples at zero distance that have this label.
+fn support_for<L: Key>(label: L, row: [Distance], labels: [L]) -> Size {
+  proved require row.size == labels.size
+
+  var support: Size = 0
+  for position, distance in row {
+    if distance == 0.0 and labels[position] == label { support += 1 }
+  }
+
+  support
+}
+
+// Says whether an example at zero distance has another label, and has stayed.
+fn is_opposed<L: Key>(label: L, row: [Distance], labels: [L], stays: [Bool]) -> Bool {
+  proved require row.size == labels.size == stays.size
+
+  for position, distance in row {
+    if distance == 0.0 and stays[position] and labels[position] != label { return true }
+  }
+
+  false
+}
+
+// Returns the position of the example whose label each one is given: the nearest that stays.
+fn find_deciders(rows: [List<Distance>], stays: [Bool]) -> List<Size> {
+  proved require is_square(rows, stays.size)
+
+  rows.map(row => nearest_kept(row, stays) else panic("the example whose turn is first stays"))
+}
+
+fn find_conflicts<L: Key>(rows: [List<Distance>], labels: [L], deciders: [Size]) -> List<Conflict> {
+  proved require is_square(rows, labels.size) and deciders.size == rows.size
+  proved require every decider in deciders { decider < rows.size }
+
   claim if fails {
-    any position, row in rows { row[position] > 0.0 }
+    any position, row in rows { row[deciders[position]] > 0.0 }
   }
 
   claim if succeeds {
-    every position, row in rows {
-      is_reported(position, result) == (labels[nearest(row)] != labels[position])
+    every position, decider in deciders {
+      is_reported(position, result) == (labels[decider] != labels[position])
     }
   }
 
@@ -238,7 +282,7 @@ fn find_conflicts<L: Key>(rows: [List<Distance>], labels: [L]) -> List<Conflict>
 
   var conflicts = List<Conflict>()
   for position, row in rows {
-    other = nearest(row)
+    other = deciders[position]
     if labels[other] == labels[position] { continue }
     if row[other] > 0.0 { fail ApartFromItself { position } }
     conflicts.push(Conflict { position, other })
@@ -249,14 +293,14 @@ fn find_conflicts<L: Key>(rows: [List<Distance>], labels: [L]) -> List<Conflict>
 
 // Says which examples to keep. Keeping one can spoil the answer for another that had been right,
 // so it goes over them until nothing is added.
-fn choose<L: Key>(rows: [List<Distance>], labels: [L]) -> List<Bool> {
-  proved require is_square(rows, labels.size)
+fn choose<L: Key>(rows: [List<Distance>], labels: [L], deciders: [Size]) -> List<Bool> {
+  proved require is_square(rows, labels.size) and deciders.size == rows.size
+  proved require every decider in deciders { decider < rows.size }
 
   claim terminates
   claim result.size == rows.size
-  claim every row in rows { is_settled(row, labels, result) }
+  claim every position, row in rows { is_settled(row, labels, result, deciders[position]) }
 
-  deciders = rows.map(row => nearest(row))
   var is_kept = List.filled(rows.size, false)
   loop {
     decreases is_kept.count(kept => not kept)
@@ -270,7 +314,8 @@ fn choose<L: Key>(rows: [List<Distance>], labels: [L]) -> List<Bool> {
         is_kept == before
       }
 
-      invariant has_grown or every done in 0..position { is_settled(rows[done], labels, is_kept) }
+      invariant has_grown
+        or every done in 0..position { is_settled(rows[done], labels, is_kept, deciders[done]) }
 
       decider = deciders[position]
       if is_kept[decider] { continue }
@@ -345,13 +390,15 @@ spec fn is_nearest_kept(at: Int, row: [Distance], is_kept: [Bool]) -> Bool {
   }
 }
 
-// The kept examples give this row's example the label that the full list does.
-spec fn is_settled<L: Exact + Equal>(row: [Distance], labels: [L], is_kept: [Bool]) -> Bool {
-  row.size == labels.size == is_kept.size and any decider in 0..row.size {
-    (every other, distance in row { comes_first(row[decider], decider, distance, other) })
-      and any at in 0..row.size {
-        is_nearest_kept(at, row, is_kept) and labels[at] == labels[decider]
-      }
+// The kept examples give this row's example its decider's label.
+spec fn is_settled<L: Exact + Equal>(
+  row: [Distance],
+  labels: [L],
+  is_kept: [Bool],
+  decider: Int,
+) -> Bool {
+  row.size == labels.size == is_kept.size and 0 <= decider < row.size and any at in 0..row.size {
+    is_nearest_kept(at, row, is_kept) and labels[at] == labels[decider]
   }
 }
 
@@ -374,13 +421,12 @@ proof fn nearest_kept_agrees<L: Exact + Equal>(
   at: Int,
   decider: Int,
 ) {
-  require is_settled(row, labels, is_kept), lists_kept(positions, is_kept), 0 <= at < positions.size
+  require is_settled(row, labels, is_kept, decider),
+    lists_kept(positions, is_kept),
+    0 <= at < positions.size
   require every other, position in positions {
     comes_first(row[positions[at]], at, row[position], other)
   }
-
-  require 0 <= decider < row.size,
-    every other, distance in row { comes_first(row[decider], decider, distance, other) }
 
   claim labels[positions[at]] == labels[decider]
 }

@@ -1,4 +1,4 @@
-import ./helpers { gap, line }
+import ./helpers { Color, gap, line }
 
 test "each clean cluster shrinks to one example" {
   store = Condensed.new(line("rrr.....ggg.....bbb"), gap)
@@ -23,8 +23,53 @@ test "nothing is dropped if every example is needed" {
 
 test "conflicts are reported and left out, and duplicates that agree aren't conflicts" {
   store = Condensed.new(line("r....b") + line("g....b") + line("g"), gap)
-  expect store.conflicts == [Conflict { position: 2, other: 0 }, Conflict { position: 4, other: 0 }]
-  expect store.positions == [0, 1] and store.classify(0).label == :red
+  expect store.conflicts == [Conflict { position: 0, other: 2 }]
+  expect store.positions == [1, 2] and store.classify(0).label == :green
+}
+
+fn all_at(value: Int, labels: [Color]) -> List<Example<Int, Color>> {
+  labels.map(label => Example { value, label })
+}
+
+test "duplicates get the majority's label, even if another comes first" {
+  store = Condensed.new(all_at(60, [:red, :green, :green, :green]) + all_at(100, [:red]), gap)
+  expect store.classify(60).label == :green and store.classify(100).label == :red
+  expect store.conflicts == [Conflict { position: 0, other: 1 }]
+  expect store.positions == [1, 4]
+}
+
+test "a tie among duplicates goes to the tied label that appears first" {
+  store = Condensed.new(all_at(0, [:red, :green, :blue, :blue, :green]), gap)
+  expect store.classify(0).label == :green
+  expect store.conflicts == [
+    Conflict { position: 0, other: 1 },
+    Conflict { position: 2, other: 1 },
+    Conflict { position: 3, other: 1 },
+  ]
+
+  pair = Condensed.new(all_at(0, [:red, :green]), gap)
+  expect pair.classify(0).label == :red and pair.conflicts == [Conflict { position: 1, other: 0 }]
+}
+
+fn coarse_gap(a: Int, b: Int) -> F64 {
+  if gap(a, b) <= 1.0 { 0.0 } else { gap(a, b) }
+}
+
+test "a chain of zero distances only costs an example its label if it's reported" {
+  examples = line("rggbb") + line("....b")
+  store = Condensed.new(examples, coarse_gap)
+  expect store.conflicts == [Conflict { position: 0, other: 1 }]
+  expect examples.map(example => store.classify(example.value).label)
+    == [:green, :green, :green, :blue, :blue, :blue]
+}
+
+fn zero_to_next(a: Int, b: Int) -> F64 {
+  if b == a or b == (a + 1) % 3 { 0.0 } else { 1.0 }
+}
+
+test "a ring of one-way zeros still makes a store" {
+  store = Condensed.new(line("rgb"), zero_to_next)
+  expect store.positions == [0, 1] and store.conflicts == [Conflict { position: 2, other: 0 }]
 }
 
 test "one example is enough, and none isn't" {
@@ -38,6 +83,17 @@ test "a distance that's never quite zero is only refused if it costs an example 
   expect Condensed.new(line("rr..gg"), padded_gap).positions == [0, 2]
   expect Condensed.new(line("rr..gg") + line(".b"), padded_gap) fails ApartFromItself {
     position: 4,
+  }
+}
+
+fn one_is_apart(a: Int, b: Int) -> F64 {
+  if a == 1 and b == 1 { 5.0 } else { gap(a, b) }
+}
+
+test "an example that's above zero from itself can't rely on a duplicate that's outvoted" {
+  expect Condensed.new(line("rr") + line("g"), one_is_apart).classify(1).label == :red
+  expect Condensed.new(line("rr") + line("g") + line("g"), one_is_apart) fails ApartFromItself {
+    position: 1,
   }
 }
 

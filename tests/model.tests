@@ -1,6 +1,7 @@
 // Compares the package, as a user sees it, with a slow model that calls none of its code.
 import nearvote {
-  Calibrated, Classifier, Condensed, Example, InvalidDistance, Neighbor, Suspect, Vote,
+  ApartFromItself, Calibrated, Classifier, Condensed, Conflict, Example, InvalidDistance, Neighbor,
+  Suspect, Vote,
 }
 import random
 
@@ -289,13 +290,55 @@ test "a condensed store answers with its nearest example, however far" (
   }
 }
 
+// The earliest of a value's duplicates that has their most common label. It needs a ruler that
+// makes groups.
+fn model_winner(value: Int, examples: [Sample], ruler: Ruler) -> Int {
+  group = positions_in(examples).filter(at => apart(value, examples[at].value, ruler) == 0.0)
+  votes = group.map(at => group.count(other => examples[other].label == examples[at].label))
+  group[votes.find(votes.max() else 0) else panic("an example is in its own group")]
+}
+
+fn positions_in(examples: [Sample]) -> List<Int> { List.filled_by(examples.size, at => at) }
+
+// The README's rule for any distance. Returns the example whose label each one gets.
+fn model_deciders(examples: [Sample], distance: fn(Int, Int) -> F64) -> List<Int> {
+  all = positions_in(examples)
+  zeros = examples.map(from => all.filter(to => distance(from.value, examples[to].value) == 0.0))
+  var waiting = copy all, stayed = List<Int>()
+  while not waiting.is_empty() {
+    votes = waiting.map(at => zeros[at].count(other => examples[other].label == examples[at].label))
+    next = waiting.remove(votes.find(votes.max() else 0) else panic("somebody is waiting"))
+    if stayed.all(at => examples[at].label == examples[next].label or not zeros[next].has(at)) {
+      stayed.push(next)
+    }
+  }
+
+  examples.map(example => model_nearest(example.value, stayed, examples, distance))
+}
+
+fn model_nearest(
+  value: Int,
+  among: [Int],
+  examples: [Sample],
+  distance: fn(Int, Int) -> F64,
+) -> Int {
+  among.sorted_by(at => (distance(value, examples[at].value), at))[0]
+}
+
 test "a condensed store only gets its reported conflicts wrong" (drawn: Drawn, ruler: Ruler) {
   examples = samples(drawn)
   store = Condensed.new(examples, apart(_, _, ruler))
   expect store.examples == store.positions.map(position => examples[position])
+  deciders = if ruler is :coarse {
+    model_deciders(examples, (a, b) => apart(a, b, ruler))
+  } else {
+    examples.map(example => model_winner(example.value, examples, ruler))
+  }
+
+  expect store.conflicts.map(conflict => conflict.position).is_sorted()
   for position, example in examples {
     answer = store.classify(example.value).label
-    decider = model_voters(example.value, examples, 1, ruler)[0]
+    decider = deciders[position]
     expect answer == examples[decider].label
 
     reported = store.conflicts.filter(conflict => conflict.position == position)
@@ -307,6 +350,83 @@ test "a condensed store only gets its reported conflicts wrong" (drawn: Drawn, r
     expect store.classify(example.value).supporters.map(voter => voter.position)
       == [store.positions[kept]]
   }
+}
+
+test "a store gives large groups of duplicates their majority's label" {
+  examples =
+    noisy_samples(250, 3, seed: 3).map(sample => Sample { ..sample, value: sample.value / 50 })
+  store = Condensed.new(examples, apart(_, _, :plain))
+  var conflicts = List<Conflict>()
+  for position, example in examples {
+    other = model_winner(example.value, examples, :plain)
+    expect store.classify(example.value).label == examples[other].label
+    if examples[other].label != example.label { conflicts.push(Conflict { position, other }) }
+  }
+
+  expect store.conflicts == conflicts
+}
+
+// Any distances at all among four spots. They may be zero one way only, or in a chain, or above
+// zero from a spot to itself.
+type Corner = Int where 0 <= it <= 3
+type Step = Int where 0 <= it <= 2
+type Crowded = List<(Corner, Label)> where 1 <= it.size <= 10
+
+fn look_up(from: Int, to: Int, steps: [Step; 16]) -> F64 { F64(steps[from * 4 + to]) }
+
+test "a store keeps its promise under any distance, by the README's rule" (
+  drawn: Crowded,
+  steps: [Step; 16],
+) {
+  examples = drawn.map(((value, label)) => Sample { value, label })
+  deciders = model_deciders(examples, (a, b) => look_up(a, b, steps))
+  losers = positions_in(examples).filter(at => examples[deciders[at]].label != examples[at].label)
+  stranded =
+    losers.first_where(at => look_up(examples[at].value, examples[deciders[at]].value, steps) > 0.0)
+  if stranded is some(position) {
+    expect Condensed.new(examples, look_up(_, _, steps)) fails ApartFromItself(e)
+      and e.position == position
+    expect look_up(examples[position].value, examples[position].value, steps) > 0.0
+    return
+  }
+
+  store = Condensed.new(examples, look_up(_, _, steps))
+  expect store.conflicts == losers.map(position => Conflict { position, other: deciders[position] })
+  for position, example in examples {
+    expect store.classify(example.value).label == examples[deciders[position]].label
+  }
+}
+
+// Hart's rule, which adds the nearest of the full list for each example that the store gets wrong.
+fn model_kept(examples: [Sample], ruler: Ruler) -> List<Int> {
+  var kept = List<Int>()
+  loop {
+    before = kept.size
+    for example in examples {
+      if not kept.is_empty() {
+        answer = model_nearest(example.value, kept, examples, (a, b) => apart(a, b, ruler))
+        if examples[answer].label == example.label { continue }
+      }
+
+      kept.push(model_voters(example.value, examples, 1, ruler)[0])
+    }
+
+    if kept.size == before { return kept.sorted() }
+  }
+}
+
+test "with no conflicts, the examples that are kept are those of Hart's rule" (
+  drawn: Drawn,
+  ruler: Ruler,
+) {
+  var examples = List<Sample>()
+  for sample in samples(drawn) {
+    twins = examples.filter(other => apart(sample.value, other.value, ruler) == 0.0)
+    if twins.all(twin => twin.label == sample.label) { examples.push(sample) }
+  }
+
+  store = Condensed.new(examples, apart(_, _, ruler))
+  expect store.positions == model_kept(examples, ruler) and store.conflicts.is_empty()
 }
 
 fn bad_between(a: Int, b: Int, from: Int, to: Int) -> F64 {
