@@ -217,10 +217,23 @@ fn measure_all<T, L>(examples: [Example<T, L>], distance: fn(T, T) -> F64) -> Li
 fn settle_duplicates<L: Key>(rows: [List<Distance>], labels: [L]) -> List<Bool> {
   proved require is_square(rows, labels.size)
 
+  claim follows_turns(result, rows, labels)
+
   supports = List.filled_by(rows.size, at => support_for(labels[at], rows[at], labels))
   turns = List.filled_by(rows.size, at => at).sorted_by(at => -supports[at])
   var stays = List.filled(rows.size, false)
-  for position in turns {
+  prove every later in 0..turns.size {
+    every earlier in 0..later { goes_before(turns[earlier], turns[later], rows, labels) }
+  }
+
+  prove every position in 0..rows.size { turns.has(position) }
+  for done, position in turns {
+    invariant stays.size == rows.size
+    invariant every later in done..turns.size { not stays[turns[later]] }
+    invariant every earlier in 0..done {
+      stays[turns[earlier]] != is_overruled(turns[earlier], stays, rows, labels)
+    }
+
     stays[position] = not is_opposed(labels[position], rows[position], labels, stays)
   }
 
@@ -231,8 +244,12 @@ fn settle_duplicates<L: Key>(rows: [List<Distance>], labels: [L]) -> List<Bool> 
 fn support_for<L: Key>(label: L, row: [Distance], labels: [L]) -> Size {
   proved require row.size == labels.size
 
+  claim result == support_in(label, row, labels)
+
   var support: Size = 0
   for position, distance in row {
+    invariant support == range_list(0, position).count(at => row[at] == 0.0 and labels[at] == label)
+
     if distance == 0.0 and labels[position] == label { support += 1 }
   }
 
@@ -243,6 +260,8 @@ fn support_for<L: Key>(label: L, row: [Distance], labels: [L]) -> Size {
 fn is_opposed<L: Key>(label: L, row: [Distance], labels: [L], stays: [Bool]) -> Bool {
   proved require row.size == labels.size == stays.size
 
+  claim result == any at, distance in row { distance == 0.0 and stays[at] and labels[at] != label }
+
   for position, distance in row {
     if distance == 0.0 and stays[position] and labels[position] != label { return true }
   }
@@ -252,7 +271,10 @@ fn is_opposed<L: Key>(label: L, row: [Distance], labels: [L], stays: [Bool]) -> 
 
 // Returns the position of the example whose label each one is given: the nearest that stays.
 fn find_deciders(rows: [List<Distance>], stays: [Bool]) -> List<Size> {
-  proved require is_square(rows, stays.size)
+  proved require is_square(rows, stays.size) and stays.has(true)
+
+  claim result.size == rows.size
+  claim every position, row in rows { is_nearest_kept(result[position], row, stays) }
 
   rows.map(row => nearest_kept(row, stays) else panic("the example whose turn is first stays"))
 }
@@ -296,6 +318,11 @@ fn find_conflicts<L: Key>(rows: [List<Distance>], labels: [L], deciders: [Size])
 fn choose<L: Key>(rows: [List<Distance>], labels: [L], deciders: [Size]) -> List<Bool> {
   proved require is_square(rows, labels.size) and deciders.size == rows.size
   proved require every decider in deciders { decider < rows.size }
+  proved require every position, row in rows {
+    every other in deciders {
+      comes_first(row[deciders[position]], deciders[position], row[other], other)
+    }
+  }
 
   claim terminates
   claim result.size == rows.size
@@ -304,6 +331,9 @@ fn choose<L: Key>(rows: [List<Distance>], labels: [L], deciders: [Size]) -> List
   var is_kept = List.filled(rows.size, false)
   loop {
     decreases is_kept.count(kept => not kept)
+    invariant every at, kept in is_kept {
+      if kept { deciders.has(at) }
+    }
 
     spec before = is_kept
     var has_grown = false
@@ -312,6 +342,10 @@ fn choose<L: Key>(rows: [List<Distance>], labels: [L], deciders: [Size]) -> List
         is_kept.count(kept => not kept) < before.count(kept => not kept)
       } else {
         is_kept == before
+      }
+
+      invariant every at, kept in is_kept {
+        if kept { deciders.has(at) }
       }
 
       invariant has_grown
@@ -332,7 +366,7 @@ fn choose<L: Key>(rows: [List<Distance>], labels: [L], deciders: [Size]) -> List
 fn nearest_kept(row: [Distance], is_kept: [Bool]) -> Size? {
   proved require row.size == is_kept.size
 
-  claim if result is some(at) { is_nearest_kept(at, row, is_kept) }
+  claim if result is some(at) { is_nearest_kept(at, row, is_kept) } else { not is_kept.has(true) }
 
   var best: Size? = none
   for position, distance in row {
@@ -382,6 +416,48 @@ pub spec fn is_reported(position: Int, conflicts: [Conflict]) -> Bool {
 
 spec fn is_square(rows: [List<Distance>], size: Int) -> Bool {
   rows.size == size and every row in rows { row.size == size }
+}
+
+spec fn support_in<L: Exact + Equal>(label: L, row: [Distance], labels: [L]) -> Int {
+  require row.size == labels.size
+
+  range_list(0, row.size).count(at => row[at] == 0.0 and labels[at] == label)
+}
+
+// Example a has its turn before b.
+spec fn goes_before<L: Exact + Equal>(a: Int, b: Int, rows: [List<Distance>], labels: [L]) -> Bool {
+  require is_square(rows, labels.size), 0 <= a < rows.size, 0 <= b < rows.size
+
+  first = support_in(labels[a], rows[a], labels)
+  second = support_in(labels[b], rows[b], labels)
+  first > second or (first == second and a < b)
+}
+
+// This example is at zero from one with another label, which has its turn first and stays.
+spec fn is_overruled<L: Exact + Equal>(
+  position: Int,
+  stays: [Bool],
+  rows: [List<Distance>],
+  labels: [L],
+) -> Bool {
+  require is_square(rows, labels.size), stays.size == rows.size, 0 <= position < rows.size
+
+  any other in 0..rows.size {
+    stays[other]
+      and rows[position][other] == 0.0
+      and labels[other] != labels[position]
+      and goes_before(other, position, rows, labels)
+  }
+}
+
+spec fn follows_turns<L: Exact + Equal>(
+  stays: [Bool],
+  rows: [List<Distance>],
+  labels: [L],
+) -> Bool {
+  is_square(rows, labels.size) and stays.size == rows.size and every position in 0..rows.size {
+    stays[position] != is_overruled(position, stays, rows, labels)
+  }
 }
 
 spec fn is_nearest_kept(at: Int, row: [Distance], is_kept: [Bool]) -> Bool {

@@ -1,7 +1,7 @@
 // Laws about several calls. This file is only here for its proofs, and users can't import it.
 import ./calibration { Calibrated, Confidence, Doubt, Prediction, doubt_in, is_among, share_below }
 import ./classifier { Classifier, NeighborhoodSize }
-import ./condensing { Condensed, is_reported }
+import ./condensing { Condensed, Conflict, is_reported }
 import ./neighbors { Example }
 import ./poll { count_in_any_order, one_winner }
 
@@ -160,7 +160,7 @@ fn look_up(from: Int, to: Int, table: Map<(Int, Int), F64>) -> F64 {
   table.get((from, to)) else 0.0
 }
 
-// The next four make every call with such a table, so all of their claims hold for any distance.
+// The next five make every call with such a table, so all of their claims hold for any distance.
 // Whatever the input, each call returns or fails.
 pub fn train_and_classify(
   examples: [Example<Int, Int>],
@@ -206,6 +206,19 @@ pub fn condense_and_ask(examples: [Example<Int, Int>], table: Map<(Int, Int), F6
   claim terminates
 
   _ = Condensed.new(examples, look_up(_, _, table)).classify(value)
+}
+
+pub fn restore_and_ask(
+  examples: [Example<Int, Int>],
+  positions: [Size],
+  conflicts: [Conflict],
+  table: Map<(Int, Int), F64>,
+  value: Int,
+) {
+  claim never panics
+  claim terminates
+
+  _ = Condensed.restore(examples, positions, conflicts, look_up(_, _, table)).classify(value)
 }
 
 // A condensed store gives an original example its own label, unless it reports a conflict for it.
