@@ -27,6 +27,6 @@ None.
 - If calibrating fails with `InvalidDistance`, its `from` is a position in the calibration set, and its `to` is one in the classifier's examples.
 - A confidence outside 0 to 1, or a `max_size` below 1, is the caller's mistake, and panics. `Confidence.of(x)` checks one from outside.
 - In a condensed store, the earlier of two equally near examples decides. The store isn't always the smallest possible.
-- Where no two examples with different labels are at zero distance, any example may be kept. A duplicate that's outvoted never is.
+- A duplicate that's outvoted is never kept in the store.
 - If a distance puts an example above zero from itself, and that costs the example its label, condensing fails with `ApartFromItself`. That includes one whose label rested on a duplicate that's outvoted. But if the example that decides is at zero distance, it's reported as a conflict.
 - Restoring reports only the first thing that's wrong: no examples, then the number of positions, then the first position that doesn't rise.

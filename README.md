@@ -78,7 +78,9 @@ These are proved for Int values and labels, with any number of examples and labe
 - **The offered labels.** A label is more doubtful the smaller its share of the vote, and then the farther its nearest example is beyond the nearest of any label. The winner comes first. Any other label from either set is offered exactly if the calibration examples that were less doubtful, divided by n + 1, come to less than the confidence. Those follow from the least doubtful, with none repeated. Asking for higher confidence never removes a label.
 - **Coverage.** Take any pool of labeled values, and predict each one with all the others as the calibration set. The share whose true label is offered is at least the confidence, up to a float's rounding, where a label that was in neither set doesn't count as a miss. That gives the promised rate on new values only if you've seen every label, and your calibration set is a fair sample that the classifier wasn't trained on. The package can't check either.
 - **Condensing.** A store gives an original example its own label exactly when it doesn't report a conflict for it. Each conflict is between different labels at zero distance. The kept examples are in their original order, and `store.classify` reports the nearest of them, with its original position and true distance.
-- **Failures.** A call fails with `InvalidDistance` exactly if a distance that it measures is negative or a NaN. For training and condensing, that includes each example's distance to itself. Those two fail with `NoExamples` exactly if the list is empty. `ApartFromItself` needs an example that's above zero from itself. Given a valid confidence and `max_size`, no call in the table above panics or runs forever, unless your distance does or memory runs out. `Confidence.of` accepts exactly the numbers from 0 to 1.
+- **Duplicates.** Where an example is at zero from itself, and each example at zero from it is at zero from just the same ones, they're a group. No label has more of its members than the one that the store gives them, and a tie goes to the label that appears first. A conflict in a group names the earliest member with that label.
+- **Restoring.** `Condensed.restore` keeps its parts as given. It succeeds exactly if there are examples and the positions are one for each and strictly rise, whatever the conflicts and the distance are. The parts of a store from `Condensed.new`, with the same distance, make an identical store, so it has the same answer or failure for every value. Your file format isn't covered.
+- **Failures.** A call fails with `InvalidDistance` exactly if a distance that it measures is negative or a NaN. For training and condensing, that includes each example's distance to itself. Those two and restoring fail with `NoExamples` exactly if the list is empty. `ApartFromItself` needs an example that's above zero from itself. Given a valid confidence and `max_size`, no call in the table above panics or runs forever, unless your distance does or memory runs out. `Confidence.of` accepts exactly the numbers from 0 to 1.
 
 Your own types and distance run the same generic code, but the proofs aren't repeated for them unless a claim of yours depends on them. A claim that rests on a `Classifier` or a `Calibrated` needs a distance that provably can't panic. The example's can't, but `F64((a - b).abs())` could overflow. A program with such a distance can still be released, if it makes no such claim. A module with `must not panic` can't call the package, but a function with `claim never panics` can.
 
@@ -89,8 +91,10 @@ Each distance is checked as it's measured. A confidence outside 0 to 1, or a `ma
 - `Vote.share()`, and the order of the suspects.
 - That a label's votes count before its remoteness, when doubts are compared, and the order of labels that are equally doubtful.
 - That a label that's far from everything is ruled out, given enough calibration examples.
-- Which example a conflict names as `other`, and that it gets that one's label.
-- That `ApartFromItself` comes only when an example would lose its label, and the positions and the number in a failure.
-- That condensing makes the store smaller.
+- The order of the conflicts, and that none is listed twice.
+- Where there's no group, which examples are conflicts, which one each names as `other`, and that it gets that one's label.
+- That restoring measures no distance.
+- That `ApartFromItself` comes only when an example would lose its label, which kind of `InvalidPositions` you get, and the positions and the numbers in a failure.
+- Which examples condensing keeps, and that it makes the store smaller.
 
-tests/model.tests compares the package with a slow, plain model. It generates short lists with many ties and duplicates, up to a dozen labels, and lopsided and infinite distances. It also has fixed lists of 250 examples, one with a neighborhood of over 50 and one with forty labels. test/large.stet runs 1,500 words under edit distance, and test/importer.sh releases and runs the example above in a project of its own, both as it is and with a distance that can overflow.
+tests/model.tests compares the package with a slow, plain model. It generates short lists with many ties and duplicates, up to a dozen labels, and lopsided and infinite distances. For condensing, it generates whole tables of distances too. It also has fixed lists of 250 examples, one with a neighborhood of over 50 and one with forty labels. tests/restoring.tests takes stores through JSON and back. test/large.stet runs 1,500 words under edit distance, and test/importer.sh releases and runs the example above in a project of its own, both as it is and with a distance that can overflow.

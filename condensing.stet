@@ -3,6 +3,9 @@
 // This is Hart's condensed nearest neighbor rule, with one change. Duplicates that are outvoted are
 // set aside first, and an example's decider is the nearest of those that stay. Where the store gets
 // an example wrong, Hart adds that example, and this adds its decider, so conflicts can't bloat it.
+
+part proofs/condensing
+
 import ./neighbors { Distance, Example, InvalidDistance, Neighbor, NoExamples, measure }
 import ./poll { all_measurable }
 import ./voting { Vote }
@@ -88,12 +91,60 @@ pub fn Condensed.new(examples: [Example<T, L>], take distance: fn(T, T) -> F64) 
     }
   }
 
+  // Among duplicates, no label has more examples than the one that the store gives them.
+  claim if succeeds {
+    every example in examples {
+      every at, kept in result.examples {
+        if has_group(example.value, examples, old distance)
+            and result.is_nearest(at, example.value) {
+          every other in examples {
+            headcount(other.label, example.value, examples, old distance)
+              <= headcount(kept.label, example.value, examples, old distance)
+          }
+        }
+      }
+    }
+  }
+
+  // A group of duplicates gets its winning label, and its conflicts name that label's earliest
+  // member.
+  claim if succeeds {
+    every example in examples {
+      every at, kept in result.examples {
+        if has_group(example.value, examples, old distance)
+            and result.is_nearest(at, example.value) {
+          any first, member in examples {
+            member.label == kept.label
+              and speaks_for_group(first, example.value, examples, old distance)
+          }
+        }
+      }
+    }
+  }
+
+  claim if succeeds {
+    every conflict in result.conflicts {
+      if conflict.position < examples.size
+          and has_group(examples[conflict.position].value, examples, old distance) {
+        speaks_for_group(conflict.other, examples[conflict.position].value, examples, old distance)
+      }
+    }
+  }
+
   if examples.is_empty() { fail NoExamples {} }
 
   rows = measure_all(examples, distance)
   labels = examples.map(example => example.label)
   stays = settle_duplicates(rows, labels)
   deciders = find_deciders(rows, stays)
+  prove every position, example in examples {
+    if has_group(example.value, examples, distance) {
+      speaks_for_group(deciders[position], example.value, examples, distance)
+    }
+  } by {
+    decider_speaks_for_group(position, deciders[position], stays, rows, labels, examples, distance)
+  }
+
   conflicts = find_conflicts(rows, labels, deciders)
   is_kept = choose(rows, labels, deciders)
   positions = positions_of(is_kept)
@@ -296,7 +347,7 @@ fn find_conflicts<L: Key>(rows: [List<Distance>], labels: [L], deciders: [Size])
   claim if succeeds {
     every conflict in result {
       conflict.position < rows.size
-        and conflict.other < rows.size
+        and conflict.other == deciders[conflict.position]
         and labels[conflict.position] != labels[conflict.other]
         and rows[conflict.position][conflict.other] == 0.0
     }
@@ -414,6 +465,46 @@ pub spec fn is_reported(position: Int, conflicts: [Conflict]) -> Bool {
   any conflict in conflicts { conflict.position == position }
 }
 
+// The examples at zero distance from this value are a group of duplicates, since each of them is at
+// zero from just the same ones. With an ordinary distance, that's true of every example's value.
+spec fn has_group<T, L>(value: T, examples: [Example<T, L>], distance: fn(T, T) -> F64) -> Bool {
+  distance(value, value) == 0.0 and every member in examples {
+    if distance(value, member.value) == 0.0 {
+      every other in examples {
+        (distance(member.value, other.value) == 0.0) == (distance(value, other.value) == 0.0)
+      }
+    }
+  }
+}
+
+// How many of the examples at zero distance from this value have the label.
+spec fn headcount<T, L: Equal>(
+  label: L,
+  value: T,
+  examples: [Example<T, L>],
+  distance: fn(T, T) -> F64,
+) -> Int {
+  range_list(0, examples.size)
+    .count(at => distance(value, examples[at].value) == 0.0 and examples[at].label == label)
+}
+
+// No label has more of the value's duplicates than the one at `first` does, and of the duplicates
+// whose labels have that many, it's the earliest.
+spec fn speaks_for_group<T, L: Equal>(
+  first: Int,
+  value: T,
+  examples: [Example<T, L>],
+  distance: fn(T, T) -> F64,
+) -> Bool {
+  0 <= first < examples.size
+    and distance(value, examples[first].value) == 0.0
+    and every at, member in examples {
+      most = headcount(examples[first].label, value, examples, distance)
+      own = headcount(member.label, value, examples, distance)
+      if distance(value, member.value) == 0.0 { own < most or (own == most and first <= at) }
+    }
+}
+
 spec fn is_square(rows: [List<Distance>], size: Int) -> Bool {
   rows.size == size and every row in rows { row.size == size }
 }
@@ -487,22 +578,4 @@ spec fn lists_kept(positions: [Size], is_kept: [Bool]) -> Bool {
     and every later in 0..positions.size {
       every earlier in 0..later { positions[earlier] < positions[later] }
     }
-}
-
-proof fn nearest_kept_agrees<L: Exact + Equal>(
-  row: [Distance],
-  labels: [L],
-  is_kept: [Bool],
-  positions: [Size],
-  at: Int,
-  decider: Int,
-) {
-  require is_settled(row, labels, is_kept, decider),
-    lists_kept(positions, is_kept),
-    0 <= at < positions.size
-  require every other, position in positions {
-    comes_first(row[positions[at]], at, row[position], other)
-  }
-
-  claim labels[positions[at]] == labels[decider]
 }

@@ -235,3 +235,21 @@ pub fn condense_then_classify(
   vote = store.classify(examples[position].value)
   proof_only((vote.label == examples[position].label) != is_reported(position, store.conflicts))
 }
+
+// A store's own parts are never refused, and with the same distance they make the very same store.
+// So it has the same answer, or the same failure, for every value.
+pub fn condense_then_restore(
+  examples: [Example<Int, Int>],
+  table: Map<(Int, Int), F64>,
+) -> ProofOnly<Bool> {
+  claim succeeds and result
+
+  saved = Condensed.new(examples, look_up(_, _, table)) catch _ { return proof_only(true) }
+  restored = Condensed.restore(
+    copy saved.examples,
+    copy saved.positions,
+    copy saved.conflicts,
+    look_up(_, _, table),
+  )
+  proof_only(identical(restored, saved))
+}
