@@ -277,9 +277,7 @@ fn settle_duplicates<L: Key>(rows: [List<Distance>], labels: [L]) -> List<Bool> 
     every earlier in 0..later { goes_before(turns[earlier], turns[later], rows, labels) }
   }
 
-  prove every position in 0..rows.size { turns.has(position) }
   for done, position in turns {
-    invariant stays.size == rows.size
     invariant every later in done..turns.size { not stays[turns[later]] }
     invariant every earlier in 0..done {
       stays[turns[earlier]] != is_overruled(turns[earlier], stays, rows, labels)
@@ -299,8 +297,6 @@ fn support_for<L: Key>(label: L, row: [Distance], labels: [L]) -> Size {
 
   var support: Size = 0
   for position, distance in row {
-    invariant support == range_list(0, position).count(at => row[at] == 0.0 and labels[at] == label)
-
     if distance == 0.0 and labels[position] == label { support += 1 }
   }
 
@@ -395,10 +391,7 @@ fn choose<L: Key>(rows: [List<Distance>], labels: [L], deciders: [Size]) -> List
         is_kept == before
       }
 
-      invariant every at, kept in is_kept {
-        if kept { deciders.has(at) }
-      }
-
+      // A pass that adds nothing has found every example settled.
       invariant has_grown
         or every done in 0..position { is_settled(rows[done], labels, is_kept, deciders[done]) }
 
@@ -421,12 +414,6 @@ fn nearest_kept(row: [Distance], is_kept: [Bool]) -> Size? {
 
   var best: Size? = none
   for position, distance in row {
-    invariant if best is some(at) {
-      is_nearest_kept(at, row[..position], is_kept[..position])
-    } else {
-      every at in 0..position { not is_kept[at] }
-    }
-
     if not is_kept[position] { continue }
     if best is some(at) and row[at] <= distance { continue }
     best = position

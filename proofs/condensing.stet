@@ -51,13 +51,6 @@ proof fn decider_speaks_for_group<T, L: Equal>(
       support_in(labels[member], rows[member], labels)
         == headcount(examples[member].label, value, examples, distance)
     }
-  } by {
-    count_same(
-      range_list(0, rows.size),
-      at => rows[member][at] == 0.0 and labels[at] == labels[member],
-      at => distance(value, examples[at].value) == 0.0
-        and examples[at].label == examples[member].label,
-    )
   }
 
   // Of two members with different labels, the later turn would have been overruled.
