@@ -5,6 +5,7 @@ import ./neighbors {
 import ./poll {
   Poll, all_measurable, leader_is_winner, one_winner, poll_on, poll_without, vote_is_outcome,
 }
+import ./reporting { LabelReport, report_on }
 import ./voting { Vote, ballots_cast, ballots_of, hold_vote, leaders, leads, voter_count }
 
 pub type NeighborhoodSize = Size where it >= 1
@@ -130,6 +131,18 @@ pub fn Classifier.suspects(self) -> List<Suspect<L>> fails InvalidDistance {
 
   suspects.sort_by(suspect => -suspect.vote.share())
   suspects
+}
+
+// Says for each label what the others' vote gives its examples. The misses are the suspects, and it
+// takes as long as finding those.
+pub fn Classifier.report(self) -> List<LabelReport<L>> fails InvalidDistance {
+  // An only example has no vote, so it's neither right nor wrong.
+  if @examples.size == 1 { return [] }
+
+  own = @examples.map(example => example.label)
+  var given = copy own
+  for suspect in @suspects() { given[suspect.position] = suspect.vote.label }
+  report_on(own, given)
 }
 
 // Ranks the examples that may vote on the one at `position`. All evaluation has to go through this.

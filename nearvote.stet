@@ -6,6 +6,7 @@ import ./calibration
 import ./classifier
 import ./condensing
 import ./neighbors
+import ./reporting
 import ./voting
 
 pub type Example<T, L> = neighbors.Example<T, L>
@@ -17,6 +18,8 @@ pub type NeighborhoodSize = classifier.NeighborhoodSize
 pub type Trial = classifier.Trial
 pub type Vote<L> = voting.Vote<L>
 pub type Suspect<L> = classifier.Suspect<L>
+pub type LabelReport<L> = reporting.LabelReport<L>
+pub type LabelCount<L> = reporting.LabelCount<L>
 
 pub type Calibrated<T: Owned + Copy, L: Owned + Copy + Key> = calibration.Calibrated<T, L>
 pub type Confidence = calibration.Confidence

@@ -1,7 +1,7 @@
 // Compares the package, as a user sees it, with a slow model that calls none of its code.
 import nearvote {
-  ApartFromItself, Calibrated, Classifier, Condensed, Conflict, Example, InvalidDistance, Neighbor,
-  Suspect, Vote,
+  ApartFromItself, Calibrated, Classifier, Condensed, Conflict, Example, InvalidDistance,
+  LabelCount, LabelReport, Neighbor, Suspect, Vote,
 }
 import random
 
@@ -131,6 +131,48 @@ test "the suspects are the examples that the model outvotes" (drawn: Drawn, rule
   expect_suspects(samples(drawn), ruler)
 }
 
+fn model_labels(examples: [Sample]) -> List<Int> {
+  var labels = List<Int>()
+  for example in examples { _ = labels.push_unique(example.label) }
+  labels
+}
+
+fn expect_report(examples: [Sample], ruler: Ruler) {
+  classifier = Classifier.new(examples, apart(_, _, ruler))
+  if examples.size == 1 {
+    expect classifier.report().is_empty()
+    return
+  }
+
+  outcomes = positions_in(examples).map(
+    at => (
+      examples[at].label,
+      model_label(examples[at].value, without(examples, at), classifier.neighborhood_size, ruler),
+    )
+  )
+  labels = model_labels(examples)
+  expect classifier.report() == labels.map(label => LabelReport {
+    label,
+    count: examples.count(example => example.label == label),
+    correct: outcomes.count(outcome => outcome == (label, label)),
+    misses: labels
+      .map(other => LabelCount {
+        label: other,
+        count: outcomes.count(outcome => outcome == (label, other)),
+      })
+      .filter(miss => miss.label != label and miss.count > 0),
+  })
+}
+
+test "the report counts what the model gives each label" (
+  drawn: Drawn,
+  varied: Varied,
+  ruler: Ruler,
+) {
+  expect_report(samples(drawn), ruler)
+  expect_report(varied_samples(varied), ruler)
+}
+
 type Percent = Int where 0 <= it <= 100
 
 fn model_doubt(sample: Sample, examples: [Sample], size: Int, ruler: Ruler) -> (F64, F64) {
@@ -156,8 +198,7 @@ fn expect_offers(
   size = classifier.neighborhood_size
   calibrated = Calibrated.new(classifier, held_out)
   doubts = held_out.map(sample => model_doubt(sample, examples, size, ruler)).sorted()
-  var known = List<Int>()
-  for example in examples + held_out { _ = known.push_unique(example.label) }
+  known = model_labels(examples + held_out)
 
   for value in values {
     prediction = calibrated.predict(value)
@@ -491,6 +532,8 @@ test "a large neighborhood votes as the model does" {
 }
 
 test "a large neighborhood finds the model's suspects" { expect_suspects(crowd(), :plain) }
+
+test "a large neighborhood gets the model's report" { expect_report(crowd(), :plain) }
 
 test "a large neighborhood offers the model's labels, of two or of forty" {
   percents = List.filled_by(101, percent => percent)
