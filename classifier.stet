@@ -6,12 +6,15 @@ import ./poll {
   Poll, all_measurable, leader_is_winner, one_winner, poll_on, poll_without, vote_is_outcome,
 }
 import ./reporting { LabelReport, report_on }
-import ./voting { Vote, ballots_cast, ballots_of, hold_vote, leaders, leads, voter_count }
+import ./voting {
+  Vote, ballots_cast, ballots_of, count_labels, hold_vote, leaders, leads, voter_count,
+}
 
 pub type NeighborhoodSize = Size where it >= 1
 
 // How many examples got their own label from a vote of the others, with a neighborhood of one size.
-pub data Trial { size: NeighborhoodSize, correct: Size }
+// `average` is the fraction of each label's examples that did, averaged over the labels.
+pub data Trial { size: NeighborhoodSize, correct: Size, average: F64 }
 
 // An example whose label may be a mistake, and the vote of the others, which gave it another.
 pub data Suspect<L> { position: Size, vote: Vote<L> }
@@ -186,10 +189,11 @@ fn try_sizes<T, L: Owned + Copy + Key>(
     }
   }
 
-  var trials = List.filled_by(max_size, at => Trial { size: at + 1, correct: 0 })
+  credits = credits_of(examples)
+  var tallies = List.filled(max_size, Tally { correct: 0, credit: 0 })
   for position in 0..examples.size {
-    invariant trials.size == max_size and every at, trial in trials {
-      trial.size == at + 1 and trial.correct == score(at + 1, position, examples, distance)
+    invariant tallies.size == max_size and every at, tally in tallies {
+      tally.correct == score(at + 1, position, examples, distance)
     }
 
     invariant every done in 0..position {
@@ -197,10 +201,10 @@ fn try_sizes<T, L: Owned + Copy + Key>(
     }
 
     others = rank_others(position, examples, distance)
-    spec before = trials
-    score_example(edit trials, position, others, examples)
-    prove every at, trial in trials {
-      trial.correct
+    spec before = tallies
+    score_example(edit tallies, position, credits[position], others, examples)
+    prove every at, tally in tallies {
+      tally.correct
         == before[at].correct + Int(gets_own_label(position, at + 1, examples, distance))
     } by {
       leader_is_winner(
@@ -212,42 +216,64 @@ fn try_sizes<T, L: Owned + Copy + Key>(
     }
   }
 
-  trials
+  possible = F64(credits.sum())
+  List.filled_by(max_size, at => Trial {
+    size: at + 1,
+    correct: tallies[at].correct,
+    average: F64(tallies[at].credit) / possible,
+  })
+}
+
+// The examples that one size has got right so far, and their total credit.
+type Tally { correct: Size, credit: i128 }
+
+// Each label is worth this much, so that a size needs one total and not one for each label. Whole
+// numbers add up without rounding, where six sixths as floats come to less than 1. This one is so
+// large that a remainder is too small to show in an average, and any list's total still fits.
+const label_credit: i128 = 1 << 78
+
+// Returns what each example is worth, which is an equal part of its label's credit.
+fn credits_of<T, L: Owned + Copy + Key>(examples: [Example<T, L>]) -> List<i128> {
+  counts = count_labels(examples.map(example => example.label))
+  examples.map(example => label_credit / (counts.get(example.label) else panic("it was counted")))
 }
 
 // Credits each size whose vote gives the example at `position` its own label.
 fn score_example<T, L: Owned + Copy + Key>(
-  edit trials: [Trial],
+  edit tallies: [Tally],
   position: Size,
+  credit: i128,
   others: [Neighbor],
   examples: [Example<T, L>],
 ) {
   proved require every neighbor in others { neighbor.position != position }
   proved require every neighbor in others { neighbor.position < examples.size }
   proved require position < examples.size
-  proved require is_nearest_first(others) and trials.size <= others.size
-  proved require every at, trial in trials { trial.size == at + 1 and trial.correct <= position }
+  proved require is_nearest_first(others) and tallies.size <= others.size
+  proved require every tally in tallies { tally.correct <= position }
 
-  claim trials.size == (old trials).size and every at, trial in trials {
-    trial.size == at + 1
-      and trial.correct
-        == (old trials)[at].correct
-          + Int(leads(examples[position].label, ballots_cast(others, at + 1, examples)))
+  claim tallies.size == (old tallies).size and every at, tally in tallies {
+    tally.correct
+      == (old tallies)[at].correct
+        + Int(leads(examples[position].label, ballots_cast(others, at + 1, examples)))
   }
 
   winners = leaders(ballots_of(others, examples))
   var voters: Size = 0
-  for done, edit trial in trials {
+  for done, edit tally in tallies {
     invariant voters == if done == 0 { 0 } else { voter_count(others, done) }
 
     // Sizes that end within one run of ties have the same voters, so the run is only read once.
-    if voters < trial.size { voters = voter_count(others, trial.size) }
+    if voters <= done { voters = voter_count(others, done + 1) }
     prove voters == voter_count(others, done + 1)
     prove identical(
       ballots_of(others, examples)[..voters],
       ballots_cast(others, done + 1, examples),
     )
-    if winners[voters - 1] == examples[position].label { trial.correct += 1 }
+    if winners[voters - 1] == examples[position].label {
+      tally.correct += 1
+      tally.credit += credit
+    }
   }
 }
 

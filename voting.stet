@@ -30,6 +30,13 @@ pub fn voter_count(ranking: [Neighbor], size: Size) -> Size {
   count
 }
 
+// Returns how many times each label appears.
+pub fn count_labels<L: Key + Copy + Owned>(labels: [L]) -> Map<L, Int> {
+  var counts = Map<L, Int>()
+  for label in labels { counts.increment(label) }
+  counts
+}
+
 // `arrival` is the number of labels that got a vote before this one did.
 type Standing { votes: Size, arrival: Size }
 

@@ -1,7 +1,7 @@
 // Compares the package, as a user sees it, with a slow model that calls none of its code.
 import nearvote {
   ApartFromItself, Calibrated, Classifier, Condensed, Conflict, Example, InvalidDistance,
-  LabelCount, LabelReport, Neighbor, Suspect, Vote,
+  LabelCount, LabelReport, Neighbor, Suspect, Trial, Vote,
 }
 import random
 
@@ -74,6 +74,30 @@ test "each size is scored as the model does, and the best is kept" (drawn: Drawn
 
   expect classifier.trials.map(trial => trial.correct) == correct
   expect classifier.neighborhood_size == 1 + (correct.find(correct.max() else 0) else 0)
+}
+
+fn model_average(examples: [Sample], size: Int, ruler: Ruler) -> F64 {
+  mistakes = model_mistakes(examples, size, ruler)
+  labels = model_labels(examples)
+  var total = 0.0
+  for label in labels {
+    count = examples.count(example => example.label == label)
+    total += F64(count - mistakes.count(at => examples[at].label == label)) / F64(count)
+  }
+
+  total / F64(labels.size)
+}
+
+fn expect_average(trial: Trial, examples: [Sample], ruler: Ruler) {
+  expect (trial.average - model_average(examples, trial.size, ruler)).abs() < 1e-14
+}
+
+test "each size's average is the model's" (drawn: Drawn, varied: Varied, ruler: Ruler) {
+  for examples in [samples(drawn), varied_samples(varied)] {
+    for trial in Classifier.new(examples, apart(_, _, ruler)).trials {
+      expect_average(trial, examples, ruler)
+    }
+  }
 }
 
 // The vote that the model holds on a value. An example that's left out is really removed, so the
@@ -524,6 +548,7 @@ test "large neighborhoods are scored as the model does" {
   expect classifier.neighborhood_size == 1 + (correct.find(correct.max() else 0) else 0)
   for size in [12, classifier.neighborhood_size, 249] {
     expect correct[size - 1] == 250 - model_mistakes(examples, size, :plain).size
+    expect_average(classifier.trials[size - 1], examples, :plain)
   }
 }
 

@@ -18,9 +18,16 @@ fn counts(pairs: [(Label, Size)]) -> List<LabelCount<Label>> {
   pairs.map(((label, count)) => LabelCount { label, count })
 }
 
+fn averages(classifier: Classifier<Int, Label>) -> List<F64> {
+  classifier.trials.map(trial => trial.average)
+}
+
+fn twelfths(numerators: [Int]) -> List<F64> { numerators.map(numerator => F64(numerator) / 12.0) }
+
 test "the report shows a rare label that's never found" {
   classifier = Classifier.new(parts(), gap)
   expect classifier.trials.map(trial => trial.correct) == [4, 5, 5, 4, 6, 6, 6]
+  expect averages(classifier) == twelfths([4, 5, 5, 4, 6, 6, 6])
   expect classifier.neighborhood_size == 5 and classifier.classify(58).label == :ok
   expect classifier.report() == [
     LabelReport { label: Label.ok, count: 6, correct: 6, misses: [] },
@@ -36,6 +43,7 @@ test "the report and its misses follow the labels' first appearance" {
     + labeled(:red, [19, 3])
     + labeled(:green, [1])
   classifier = Classifier.new(examples, gap, max_size: 1)
+  expect averages(classifier) == [4.0 / 9.0]
   expect classifier.report() == [
     LabelReport { label: Label.green, count: 2, correct: 2, misses: [] },
     LabelReport {
@@ -51,4 +59,11 @@ test "the report and its misses follow the labels' first appearance" {
 test "an only example has an empty report" {
   classifier = Classifier.new(labeled(:red, [0]), gap, max_size: 1)
   expect classifier.report().is_empty() and classifier.classify(6).label == :red
+}
+
+test "getting everything right is an average of exactly 1" {
+  // As floats, six sixths come to less than 1, and nine ninths to more.
+  examples =
+    labeled(:ok, List.filled(each(6, 9, 49), 0)) + labeled(:bad, List.filled(each(2, 6, 9), 100))
+  expect averages(Classifier.new(examples, gap, max_size: 1)) == [1.0]
 }
