@@ -134,7 +134,8 @@ pub fn Calibrated.predict(self, value: T) -> Prediction<L> fails InvalidDistance
   }
 
   ranking = @classifier.ranking(value)
-  vote = hold_vote(ranking, @classifier.neighborhood_size, @classifier.examples)
+  vote =
+    hold_vote(ranking, @classifier.neighborhood_size, @classifier.examples, @classifier.is_balanced)
   losers = @labels.filter(label => label != vote.label)
   doubted = losers.map(label => (label, doubt_of(label, ranking, @classifier)))
   spec unordered = doubted

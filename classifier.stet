@@ -7,7 +7,8 @@ import ./poll {
 }
 import ./reporting { LabelReport, report_on }
 import ./voting {
-  Vote, ballots_cast, ballots_of, count_labels, hold_vote, leaders, leads, voter_count,
+  Vote, ballots_cast, ballots_of, census_of, count_labels, hold_vote, leaders, leads, take_census,
+  voter_count,
 }
 
 pub type NeighborhoodSize = Size where it >= 1
@@ -23,6 +24,7 @@ pub data Suspect<L> { position: Size, vote: Vote<L> }
 pub type Classifier<T: Owned + Copy, L: Owned + Copy + Key> {
   pub readonly examples: List<Example<T, L>>,
   pub readonly neighborhood_size: NeighborhoodSize,
+  pub readonly is_balanced: Bool,
   pub readonly trials: List<Trial>,
   distance: fn(T, T) -> F64,
 }
@@ -31,35 +33,46 @@ pub type Classifier<T: Owned + Copy, L: Owned + Copy + Key> {
 // Tries every neighborhood size, up to `max_size` if that's given, and keeps the smallest of those
 // that get the most examples right. It measures the distance from each example to every other.
 //
+// If `is_balanced`, each label's votes are divided by its number of examples, so that a rare label
+// can win, and the size goes by each trial's `average`. That usually costs the common labels.
+//
 // `distance` is called with the value that's being classified, and then an example's value.
 pub fn Classifier.new(
   take examples: List<Example<T, L>>,
   take distance: fn(T, T) -> F64,
   max_size: NeighborhoodSize? = none,
+  is_balanced: Bool = false,
 ) -> Classifier<T, L> fails NoExamples | InvalidDistance {
   claim (fails NoExamples) == (old examples).is_empty()
   claim (fails InvalidDistance) == not all_measurable(old examples, old distance)
   claim if succeeds {
-    identical(result.examples, old examples) and identical(result.distance, old distance)
+    identical(result.examples, old examples)
+      and identical(result.distance, old distance)
+      and result.is_balanced == is_balanced
   }
 
   claim if succeeds {
     every at, trial in result.trials {
       trial.size == at + 1
         and trial.correct
-          == score(trial.size, result.examples.size, result.examples, result.distance)
+          == score(trial.size, result.examples.size, result.examples, result.distance, is_balanced)
     }
   }
 
   claim if succeeds and result.examples.size > 1 {
     result.trials.size == min(result.examples.size - 1, max_size else result.examples.size)
-      and is_best(result.neighborhood_size, result.trials)
+      and if is_balanced {
+        is_best_on_average(result.neighborhood_size, result.trials)
+      } else {
+        is_best(result.neighborhood_size, result.trials)
+      }
   }
 
   if examples.is_empty() { fail NoExamples {} }
   others = examples.size - 1
-  trials = try_sizes(examples, distance, min(max_size else others, others))
-  Classifier { examples, neighborhood_size: best_size(trials), trials, distance }
+  trials = try_sizes(examples, distance, min(max_size else others, others), is_balanced)
+  neighborhood_size = if is_balanced { best_size_on_average(trials) } else { best_size(trials) }
+  Classifier { examples, neighborhood_size, is_balanced, trials, distance }
 }
 
 // Returns the label that the nearest examples vote for, and who voted which way.
@@ -68,7 +81,7 @@ pub fn Classifier.classify(self, value: T) -> Vote<L> fails InvalidDistance {
   claim if succeeds { @poll(value).is_outcome(result) }
 
   ranking = @ranking(value)
-  vote = hold_vote(ranking, @neighborhood_size, @examples)
+  vote = hold_vote(ranking, @neighborhood_size, @examples, @is_balanced)
   proof vote_is_outcome(@poll(value), ranking, @examples, vote)
   vote
 }
@@ -126,7 +139,7 @@ pub fn Classifier.suspects(self) -> List<Suspect<L>> fails InvalidDistance {
     }
 
     others = rank_others(position, @examples, @distance)
-    vote = hold_vote(others, @neighborhood_size, @examples)
+    vote = hold_vote(others, @neighborhood_size, @examples, @is_balanced)
     proof vote_is_outcome(@poll_of_others(position), others, @examples, vote)
     proof one_winner(@poll_of_others(position), vote.label, example.label)
     if vote.label != example.label { suspects.push(Suspect { position, vote }) }
@@ -162,9 +175,9 @@ fn rank_others<T, L>(
     }
   }
 
-  claim succeeds == poll_without(position, examples, distance, 1).is_measurable()
+  claim succeeds == poll_without(position, examples, distance, 1, false).is_measurable()
   claim if succeeds {
-    poll_without(position, examples, distance, 1).is_ranked(result)
+    poll_without(position, examples, distance, 1, false).is_ranked(result)
       and result.size == examples.size - 1
   }
 
@@ -175,6 +188,7 @@ fn try_sizes<T, L: Owned + Copy + Key>(
   examples: [Example<T, L>],
   distance: fn(T, T) -> F64,
   max_size: Size,
+  is_balanced: Bool,
 ) -> List<Trial> {
   require max_size < examples.size
 
@@ -185,7 +199,7 @@ fn try_sizes<T, L: Owned + Copy + Key>(
   claim succeeds == all_measurable(examples, distance)
   claim if succeeds {
     every trial in result {
-      trial.correct == score(trial.size, examples.size, examples, distance)
+      trial.correct == score(trial.size, examples.size, examples, distance, is_balanced)
     }
   }
 
@@ -193,22 +207,23 @@ fn try_sizes<T, L: Owned + Copy + Key>(
   var tallies = List.filled(max_size, Tally { correct: 0, credit: 0 })
   for position in 0..examples.size {
     invariant tallies.size == max_size and every at, tally in tallies {
-      tally.correct == score(at + 1, position, examples, distance)
+      tally.correct == score(at + 1, position, examples, distance, is_balanced)
     }
 
     invariant every done in 0..position {
-      poll_without(done, examples, distance, 1).is_measurable()
+      poll_without(done, examples, distance, 1, false).is_measurable()
     }
 
     others = rank_others(position, examples, distance)
     spec before = tallies
-    score_example(edit tallies, position, credits[position], others, examples)
+    score_example(edit tallies, position, credits[position], others, examples, is_balanced)
     prove every at, tally in tallies {
       tally.correct
-        == before[at].correct + Int(gets_own_label(position, at + 1, examples, distance))
+        == before[at].correct
+          + Int(gets_own_label(position, at + 1, examples, distance, is_balanced))
     } by {
       leader_is_winner(
-        poll_without(position, examples, distance, at + 1),
+        poll_without(position, examples, distance, at + 1, is_balanced),
         others,
         examples,
         examples[position].label,
@@ -245,6 +260,7 @@ fn score_example<T, L: Owned + Copy + Key>(
   credit: i128,
   others: [Neighbor],
   examples: [Example<T, L>],
+  is_balanced: Bool,
 ) {
   proved require every neighbor in others { neighbor.position != position }
   proved require every neighbor in others { neighbor.position < examples.size }
@@ -254,11 +270,16 @@ fn score_example<T, L: Owned + Copy + Key>(
 
   claim tallies.size == (old tallies).size and every at, tally in tallies {
     tally.correct
-      == (old tallies)[at].correct
-        + Int(leads(examples[position].label, ballots_cast(others, at + 1, examples)))
+      == (old tallies)[at].correct + Int(
+        leads(
+          examples[position].label,
+          ballots_cast(others, at + 1, examples),
+          census_of(others, examples, is_balanced),
+        )
+      )
   }
 
-  winners = leaders(ballots_of(others, examples))
+  winners = leaders(ballots_of(others, examples), take_census(others, examples, is_balanced))
   var voters: Size = 0
   for done, edit tally in tallies {
     invariant voters == if done == 0 { 0 } else { voter_count(others, done) }
@@ -281,14 +302,22 @@ fn best_size(trials: [Trial]) -> NeighborhoodSize {
   trials.max_by(trial => (trial.correct, -trial.size))?.size else 1
 }
 
+fn best_size_on_average(trials: [Trial]) -> NeighborhoodSize {
+  best = trials.map(trial => trial.average).max() else return 1
+  trials.first_where(trial => best - trial.average <= 1e-9)?.size
+    else panic("the best is near enough to itself")
+}
+
 // How many of the first `count` examples get their own label from a poll of all the others.
 spec fn score<T, L: Equal>(
   size: Int,
   count: Int,
   examples: [Example<T, L>],
   distance: fn(T, T) -> F64,
+  is_balanced: Bool,
 ) -> Int {
-  range_list(0, count).count(position => gets_own_label(position, size, examples, distance))
+  range_list(0, count)
+    .count(position => gets_own_label(position, size, examples, distance, is_balanced))
 }
 
 spec fn gets_own_label<T, L: Equal>(
@@ -296,9 +325,11 @@ spec fn gets_own_label<T, L: Equal>(
   size: Int,
   examples: [Example<T, L>],
   distance: fn(T, T) -> F64,
+  is_balanced: Bool,
 ) -> Bool {
   0 <= position < examples.size
-    and poll_without(position, examples, distance, size).is_winner(examples[position].label)
+    and poll_without(position, examples, distance, size, is_balanced)
+      .is_winner(examples[position].label)
 }
 
 // No size did better than this one, and no smaller size did as well.
@@ -310,13 +341,24 @@ spec fn is_best(size: Int, trials: [Trial]) -> Bool {
   }
 }
 
+// No size's average is more than 1e-9 above this one's, which isn't so of any smaller size.
+spec fn is_best_on_average(size: Int, trials: [Trial]) -> Bool {
+  1 <= size <= trials.size
+    and is_near_best(trials[size - 1], trials)
+    and every smaller in trials[..size - 1] { not is_near_best(smaller, trials) }
+}
+
+spec fn is_near_best(trial: Trial, trials: [Trial]) -> Bool {
+  every other in trials { other.average - trial.average <= 1e-9 }
+}
+
 // The poll on a value, with the neighborhood size that was chosen.
 internal spec fn Classifier.poll(self, value: T) -> Poll<L> {
-  poll_on(value, @examples, @distance, @neighborhood_size, none)
+  poll_on(value, @examples, @distance, @neighborhood_size, @is_balanced, none)
 }
 
 spec fn Classifier.poll_of_others(self, position: Int) -> Poll<L> {
   require 0 <= position < @examples.size
 
-  poll_without(position, @examples, @distance, @neighborhood_size)
+  poll_without(position, @examples, @distance, @neighborhood_size, @is_balanced)
 }

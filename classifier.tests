@@ -33,6 +33,23 @@ test "max_size limits the sizes that are tried" {
   expect Classifier.new(examples, gap, max_size: 99).trials.size == 9
 }
 
+fn size_for(averages: [F64]) -> Int {
+  best_size_on_average(List.filled_by(averages.size, at => Trial {
+    size: at + 1,
+    correct: 0,
+    average: averages[at],
+  }))
+}
+
+test "a balanced size is the smallest within 1e-9 of the best average" {
+  expect size_for([0.5, 0.5 + 0.9e-9]) == 1
+  expect size_for([0.5, 0.5 + 1.1e-9]) == 2
+
+  // The first is near the second, but only the second is near the best.
+  expect size_for([0.5, 0.5 + 0.8e-9, 0.5 + 1.6e-9]) == 2
+  expect size_for([0.0, 0.0]) == 1 and size_for([]) == 1
+}
+
 test "one example is enough, and none isn't" {
   classifier = Classifier.new(line("b"), gap)
   expect classifier.classify(50).label == :blue and classifier.trials.is_empty()

@@ -5,23 +5,34 @@
 part proofs/poll
 
 import ./neighbors { Example, Neighbor, all_but, is_in_order }
-import ./voting { Vote, ballots_cast, hold_vote, leads, leads_from, voter_count }
+import ./voting {
+  Vote, ballots_cast, census_of, divisor, hold_vote, leads, leads_from, voter_count,
+}
 
 // The question that's put to the examples: how far each one is from some value, what its label is,
-// how large the neighborhood is, and which example, if any, is being evaluated.
-pub spec data Poll<L> { distances: List<F64>, labels: List<L>, size: Int, left_out: Int? }
+// how large the neighborhood is, whether the vote is balanced, and which example, if any, is being
+// evaluated.
+pub spec data Poll<L> {
+  distances: List<F64>,
+  labels: List<L>,
+  size: Int,
+  is_balanced: Bool,
+  left_out: Int?,
+}
 
 pub spec fn poll_on<T, L>(
   value: T,
   examples: [Example<T, L>],
   distance: fn(T, T) -> F64,
   size: Int,
+  is_balanced: Bool,
   left_out: Int?,
 ) -> Poll<L> {
   Poll {
     distances: examples.map(example => distance(value, example.value)),
     labels: examples.map(example => example.label),
     size,
+    is_balanced,
     left_out,
   }
 }
@@ -32,16 +43,17 @@ pub spec fn poll_without<T, L>(
   examples: [Example<T, L>],
   distance: fn(T, T) -> F64,
   size: Int,
+  is_balanced: Bool,
 ) -> Poll<L> {
   require 0 <= position < examples.size
 
-  poll_on(examples[position].value, examples, distance, size, position)
+  poll_on(examples[position].value, examples, distance, size, is_balanced, position)
 }
 
 // No distance from one example to another, or to itself, is negative or a NaN.
 pub spec fn all_measurable<T, L>(examples: [Example<T, L>], distance: fn(T, T) -> F64) -> Bool {
   every position in 0..examples.size {
-    poll_without(position, examples, distance, 1).is_measurable()
+    poll_without(position, examples, distance, 1, false).is_measurable()
   }
 }
 
@@ -87,17 +99,27 @@ pub spec fn Poll.votes_for<L: Equal>(self, label: L) -> Int {
   @candidates().count(position => @is_voter(position) and @has_label(position, label))
 }
 
+// A label's weight is its votes divided by this.
+pub spec fn Poll.divisor<L: Equal>(self, label: L) -> Int {
+  if @is_balanced { @candidates().count(position => @has_label(position, label)) } else { 1 }
+}
+
+// How much heavier `a` is than `b`, multiplied by both of their divisors.
+pub spec fn Poll.margin<L: Equal>(self, a: L, b: L) -> Int {
+  @votes_for(a) * @divisor(b) - @votes_for(b) * @divisor(a)
+}
+
 pub spec fn Poll.is_winner<L: Equal>(self, label: L) -> Bool {
   any first, own in @labels { own == label and @speaks_for_winner(first) }
 }
 
-// This voter's label has the most votes. Of all the voters whose labels have that many, it's the
+// This voter's label has the most weight. Of all the voters whose labels have that much, it's the
 // nearest, and then the earliest.
 spec fn Poll.speaks_for_winner<L: Equal>(self, first: Int) -> Bool {
   @is_voter(first) and first < @labels.size and every position, other in @labels {
     if @is_voter(position) {
-      @votes_for(other) < @votes_for(@labels[first])
-        or (@votes_for(other) == @votes_for(@labels[first]) and @comes_first(first, position))
+      @margin(@labels[first], other) > 0
+        or (@margin(@labels[first], other) == 0 and @comes_first(first, position))
     }
   }
 }

@@ -1,10 +1,12 @@
-// The vote among a value's nearest examples. Each voter has one vote.
+// The vote among a value's nearest examples. Each voter has one vote, and the heaviest label wins.
+// A label's weight is its votes, which a balanced vote divides by its number of examples.
 import ./neighbors { Example, Neighbor, is_nearest_first }
 
 // The label that won, and the examples that voted for and against it, each nearest first.
 pub data Vote<L> { label: L, supporters: List<Neighbor>, dissenters: List<Neighbor> }
 
-// Returns the part of the votes that the winner got, up to 1.
+// Returns the part of the votes that the winner got, up to 1. Each voter counts once, even in a
+// balanced vote.
 pub fn Vote.share(self) -> F64 {
   F64(@supporters.size) / F64(@supporters.size + @dissenters.size)
 }
@@ -37,21 +39,28 @@ pub fn count_labels<L: Key + Copy + Owned>(labels: [L]) -> Map<L, Int> {
   counts
 }
 
-// `arrival` is the number of labels that got a vote before this one did.
-type Standing { votes: Size, arrival: Size }
+// The label's weight is `votes / divisor`. `arrival` is the number of labels that got a vote before
+// this one did.
+type Standing { votes: Size, divisor: Int, arrival: Size }
 
+// Multiplying out compares the two fractions exactly.
 fn Standing.beats(self, other: Standing) -> Bool {
-  @votes > other.votes or (@votes == other.votes and @arrival < other.arrival)
+  mine = i128(@votes) * other.divisor
+  theirs = i128(other.votes) * @divisor
+  mine > theirs or (mine == theirs and @arrival < other.arrival)
 }
 
 // Returns the label that leads after each ballot, so that one count serves for every
-// neighborhood size. Of labels that have equal votes, the one whose first ballot came first leads.
-pub fn leaders<L: Key + Copy + Owned>(ballots: [L]) -> List<L> {
+// neighborhood size. Of labels that have equal weight, the one whose first ballot came first leads.
+// A label that's in the census has its votes divided by the number of times that it's there.
+pub fn leaders<L: Key + Copy + Owned>(ballots: [L], census: [L]) -> List<L> {
   claim result.size == ballots.size
-  claim every last, leader in result { has_most_votes(leader, ballots[..last + 1]) }
-  claim every last, leader in result { leads(leader, ballots[..last + 1]) }
+  claim every last, leader in result { has_most_weight(leader, ballots[..last + 1], census) }
+  claim every last, leader in result { leads(leader, ballots[..last + 1], census) }
 
-  var standings = Map<L, Standing>(), found = List<L>(), best = Standing { votes: 0, arrival: 0 }
+  divisors = count_labels(census)
+  var standings = Map<L, Standing>(), found = List<L>()
+  var best = Standing { votes: 0, divisor: 1, arrival: 0 }
   spec var firsts = List<Int>()  // Where each label's first ballot is, in order of arrival.
   for done, label in ballots {
     invariant firsts.size == standings.size
@@ -60,7 +69,9 @@ pub fn leaders<L: Key + Copy + Owned>(ballots: [L]) -> List<L> {
     }
 
     invariant every other, standing in standings {
-      standing.arrival < firsts.size and ballots[firsts[standing.arrival]] == other
+      standing.arrival < firsts.size
+        and ballots[firsts[standing.arrival]] == other
+        and standing.divisor == divisor(other, census)
     }
 
     invariant every at in 0..done {
@@ -69,19 +80,23 @@ pub fn leaders<L: Key + Copy + Owned>(ballots: [L]) -> List<L> {
         and not standing.beats(best)
     }
 
-    invariant done == 0 or standings.get(found[done - 1]) == some(best)
-    invariant every last, leader in found { leads(leader, ballots[..last + 1]) }
+    invariant if done == 0 {
+      best.votes == 0 and best.divisor == 1
+    } else {
+      standings.get(found[done - 1]) == some(best)
+    }
+
+    invariant every last, leader in found { leads(leader, ballots[..last + 1], census) }
     invariant found.size == done
     invariant every other: L {
       (standings.get(other)?.votes else 0) == ballots[..done].count_of(other)
     }
 
-    invariant every other: L { ballots[..done].count_of(other) <= best.votes }
-    invariant best.votes == if done == 0 { 0 } else { ballots[..done].count_of(found[done - 1]) }
-    invariant every last, leader in found { has_most_votes(leader, ballots[..last + 1]) }
+    invariant every last, leader in found { has_most_weight(leader, ballots[..last + 1], census) }
 
     spec firsts = if standings.has(label) { firsts } else { firsts + [done] }
-    var standing = standings.get(label) else Standing { votes: 0, arrival: standings.size }
+    var standing = standings.get(label)
+      else Standing { votes: 0, divisor: divisors.get(label) else 1, arrival: standings.size }
     standing.votes += 1
     standings[label] = standing
     if standing.beats(best) {
@@ -91,25 +106,34 @@ pub fn leaders<L: Key + Copy + Owned>(ballots: [L]) -> List<L> {
       found.push(found[done - 1])
     }
 
-    prove leads_from(firsts[best.arrival], ballots[..done + 1])
+    prove leads_from(firsts[best.arrival], ballots[..done + 1], census)
   }
 
   found
 }
 
-pub spec fn has_most_votes<L: Exact + Equal>(label: L, ballots: [L]) -> Bool {
-  every other in ballots { ballots.count_of(other) <= ballots.count_of(label) }
+pub spec fn divisor<L: Exact + Equal>(label: L, census: [L]) -> Int {
+  max(census.count_of(label), 1)
 }
 
-// No label has more votes than this one, and none that has as many got a vote before it did.
-pub spec fn leads<L: Exact + Equal>(label: L, ballots: [L]) -> Bool {
-  any first, ballot in ballots { ballot == label and leads_from(first, ballots) }
+// This is above zero if `a` is heavier than `b`, and zero if they tie.
+pub spec fn margin<L: Exact + Equal>(a: L, b: L, ballots: [L], census: [L]) -> Int {
+  ballots.count_of(a) * divisor(b, census) - ballots.count_of(b) * divisor(a, census)
 }
 
-pub spec fn leads_from<L: Exact + Equal>(first: Int, ballots: [L]) -> Bool {
+pub spec fn has_most_weight<L: Exact + Equal>(label: L, ballots: [L], census: [L]) -> Bool {
+  every other in ballots { margin(label, other, ballots, census) >= 0 }
+}
+
+// No label is heavier than this one, and none that's as heavy got a vote before it did.
+pub spec fn leads<L: Exact + Equal>(label: L, ballots: [L], census: [L]) -> Bool {
+  any first, ballot in ballots { ballot == label and leads_from(first, ballots, census) }
+}
+
+pub spec fn leads_from<L: Exact + Equal>(first: Int, ballots: [L], census: [L]) -> Bool {
   0 <= first < ballots.size and every at, other in ballots {
-    ballots.count_of(other) < ballots.count_of(ballots[first])
-      or (ballots.count_of(other) == ballots.count_of(ballots[first]) and first <= at)
+    margin(ballots[first], other, ballots, census) > 0
+      or (margin(ballots[first], other, ballots, census) == 0 and first <= at)
   }
 }
 
@@ -119,6 +143,28 @@ pub fn ballots_of<T, L: Copy>(voters: [Neighbor], examples: [Example<T, L>]) -> 
   claim every at, voter in voters { identical(result[at], examples[voter.position].label) }
 
   voters.map(voter => examples[voter.position].label)
+}
+
+// Returns the labels of the examples that a vote's weights count, which is none unless it's
+// balanced. They come from the ranking, so an example that's left out of that isn't counted.
+pub fn take_census<T, L: Copy>(
+  ranking: [Neighbor],
+  examples: [Example<T, L>],
+  is_balanced: Bool,
+) -> List<L> {
+  claim identical(result, census_of(ranking, examples, is_balanced))
+
+  if is_balanced { ballots_of(ranking, examples) } else { [] }
+}
+
+pub spec fn census_of<T, L>(
+  ranking: [Neighbor],
+  examples: [Example<T, L>],
+  is_balanced: Bool,
+) -> List<L> {
+  require not is_balanced or every neighbor in ranking { neighbor.position < examples.size }
+
+  if is_balanced { ranking.map(neighbor => examples[neighbor.position].label) } else { [] }
 }
 
 // The ballots of the nearest `size` neighbors, and of any that tie with them.
@@ -138,12 +184,14 @@ pub fn hold_vote<T, L: Key + Copy + Owned>(
   ranking: [Neighbor],
   size: Size,
   examples: [Example<T, L>],
+  is_balanced: Bool,
 ) -> Vote<L> {
   require 1 <= size <= ranking.size
 
   spec nearest = ranking[..voter_count(ranking, size)]
-  claim has_most_votes(result.label, ballots_of(nearest, examples))
-  claim leads(result.label, ballots_cast(ranking, size, examples))
+  spec census = census_of(ranking, examples, is_balanced)
+  claim has_most_weight(result.label, ballots_of(nearest, examples), census)
+  claim leads(result.label, ballots_cast(ranking, size, examples), census)
   claim identical(
     result.supporters,
     nearest.filter(voter => examples[voter.position].label == result.label),
@@ -154,7 +202,10 @@ pub fn hold_vote<T, L: Key + Copy + Owned>(
   )
 
   voters = ranking[..voter_count(ranking, size)]
-  label = leaders(ballots_of(voters, examples))[voters.size - 1]
+  label = leaders(
+    ballots_of(voters, examples),
+    take_census(ranking, examples, is_balanced),
+  )[voters.size - 1]
   Vote {
     label,
     supporters: voters.filter(voter => examples[voter.position].label == label),

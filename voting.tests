@@ -3,7 +3,7 @@ import ./neighbors { measure, rank }
 
 fn vote_at(value: Int, picture: Str, size: Size) -> Vote<Color> {
   examples = line(picture)
-  hold_vote(rank(measure(value, examples, gap)), size, examples)
+  hold_vote(rank(measure(value, examples, gap)), size, examples, is_balanced: false)
 }
 
 test "the majority outvotes the nearest example" {
@@ -30,5 +30,19 @@ test "an example that's as near as the last voter votes too" {
 }
 
 test "the lead changes hands as the ballots come in" {
-  expect leaders(["a", "b", "b", "c", "a", "c", "c"]) == ["a", "a", "b", "b", "a", "a", "c"]
+  expect leaders(["a", "b", "b", "c", "a", "c", "c"], []) == ["a", "a", "b", "b", "a", "a", "c"]
+}
+
+test "with a census, the lead goes to the label that has used the most of its examples" {
+  // After the third ballot, two of four tie with one of two.
+  census: List<Text> = ["a", "a", "a", "a", "b", "b"]
+  expect leaders(["a", "b", "a", "b", "a", "a"], census) == ["a", "b", "a", "b", "b", "a"]
+}
+
+test "weights are compared exactly, however large the counts" {
+  // As floats, these two fractions are equal.
+  many = 1 << 40
+  heavier = Standing { votes: many, divisor: many + 1, arrival: 1 }
+  lighter = Standing { votes: many - 1, divisor: many, arrival: 0 }
+  expect heavier.beats(lighter) and not lighter.beats(heavier)
 }

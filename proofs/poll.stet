@@ -92,10 +92,23 @@ proof fn ballots_are_votes<L: Equal>(poll: Poll<L>, ranking: [Neighbor], ballots
   )
 }
 
-proof fn same_first_voter<L: Equal>(poll: Poll<L>, ranking: [Neighbor], ballots: [L], first: Int) {
-  require poll.is_cast(ranking, ballots), 0 <= first < ballots.size
+// The census gives each voter's label the poll's divisor.
+spec fn Poll.is_weighed<L: Equal>(self, ballots: [L], census: [L]) -> Bool {
+  every ballot in ballots { @divisor(ballot) == divisor(ballot, census) }
+}
 
-  claim poll.speaks_for_winner(ranking[first].position) == leads_from(first, ballots)
+proof fn same_first_voter<L: Equal>(
+  poll: Poll<L>,
+  ranking: [Neighbor],
+  ballots: [L],
+  census: [L],
+  first: Int,
+) {
+  require poll.is_cast(ranking, ballots),
+    poll.is_weighed(ballots, census),
+    0 <= first < ballots.size
+
+  claim poll.speaks_for_winner(ranking[first].position) == leads_from(first, ballots, census)
 
   voters_come_first(poll, ranking, ballots.size)
   prove every ballot in ballots { poll.votes_for(ballot) == ballots.count_of(ballot) } by {
@@ -106,19 +119,25 @@ proof fn same_first_voter<L: Equal>(poll: Poll<L>, ranking: [Neighbor], ballots:
     poll.comes_first(ranking[first].position, neighbor.position) == (first <= place)
   }
 
-  prove if leads_from(first, ballots) { poll.speaks_for_winner(ranking[first].position) }
+  prove if leads_from(first, ballots, census) { poll.speaks_for_winner(ranking[first].position) }
 }
 
-proof fn leader_wins<L: Equal>(poll: Poll<L>, ranking: [Neighbor], ballots: [L], label: L) {
-  require poll.is_cast(ranking, ballots)
+proof fn leader_wins<L: Equal>(
+  poll: Poll<L>,
+  ranking: [Neighbor],
+  ballots: [L],
+  census: [L],
+  label: L,
+) {
+  require poll.is_cast(ranking, ballots), poll.is_weighed(ballots, census)
 
-  claim poll.is_winner(label) == leads(label, ballots)
+  claim poll.is_winner(label) == leads(label, ballots, census)
 
   voters_come_first(poll, ranking, ballots.size)
   prove every first in 0..ballots.size {
-    poll.speaks_for_winner(ranking[first].position) == leads_from(first, ballots)
+    poll.speaks_for_winner(ranking[first].position) == leads_from(first, ballots, census)
   } by {
-    same_first_voter(poll, ranking, ballots, first)
+    same_first_voter(poll, ranking, ballots, census, first)
   }
 }
 
@@ -137,10 +156,11 @@ pub proof fn leader_is_winner<T, L: Equal>(
   require poll.is_ranked(ranking), 1 <= poll.size <= ranking.size
   require identical(poll.labels, examples.map(example => example.label))
 
-  claim leads(label, ballots_cast(ranking, poll.size, examples)) == poll.is_winner(label)
+  spec census = census_of(ranking, examples, poll.is_balanced)
+  claim leads(label, ballots_cast(ranking, poll.size, examples), census) == poll.is_winner(label)
 
   ballots = ballots_cast(ranking, poll.size, examples)
-  leader_wins(poll, ranking, ballots, label)
+  leader_wins(poll, ranking, ballots, census, label)
 }
 
 pub proof fn sides_are_listed<L: Equal>(
@@ -169,8 +189,8 @@ pub proof fn vote_is_outcome<T, L: Key + Copy + Owned>(
 ) {
   require poll.is_ranked(ranking), 1 <= poll.size <= ranking.size
   require identical(poll.labels, examples.map(example => example.label))
-  require hold_vote(ranking, poll.size, examples) returns _
-  require identical(vote, hold_vote(ranking, poll.size, examples))
+  require hold_vote(ranking, poll.size, examples, poll.is_balanced) returns _
+  require identical(vote, hold_vote(ranking, poll.size, examples, poll.is_balanced))
 
   claim poll.is_outcome(vote)
 

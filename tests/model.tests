@@ -50,18 +50,28 @@ fn model_voters(value: Int, examples: [Sample], size: Int, ruler: Ruler) -> List
     .sorted_by(position => away[position])
 }
 
-fn model_label(value: Int, examples: [Sample], size: Int, ruler: Ruler) -> Int {
+// Equal fractions of small numbers divide to the same float, and unequal ones don't.
+fn model_label(value: Int, examples: [Sample], size: Int, ruler: Ruler, is_balanced: Bool) -> Int {
   ballots = model_voters(value, examples, size, ruler).map(position => examples[position].label)
-  votes = ballots.map(label => ballots.count(ballot => ballot == label))
-  ballots[votes.find(votes.max() else 0) else panic("somebody votes")]
+  weights = ballots.map(label => {
+    votes = F64(ballots.count(ballot => ballot == label))
+    if is_balanced {
+      votes / F64(examples.count(example => example.label == label))
+    } else {
+      votes
+    }
+  })
+
+  ballots[weights.find(weights.max() else 0.0) else panic("somebody votes")]
 }
 
 // The positions of the examples that get another label once they're really removed from the list.
-fn model_mistakes(examples: [Sample], size: Int, ruler: Ruler) -> List<Int> {
+fn model_mistakes(examples: [Sample], size: Int, ruler: Ruler, is_balanced: Bool) -> List<Int> {
   if examples.size == 1 { return [] }
   List.filled_by(examples.size, position => position).filter(position => {
     example = examples[position]
-    model_label(example.value, without(examples, position), size, ruler) != example.label
+    model_label(example.value, without(examples, position), size, ruler, is_balanced)
+      != example.label
   })
 }
 
@@ -69,15 +79,15 @@ test "each size is scored as the model does, and the best is kept" (drawn: Drawn
   examples = samples(drawn)
   classifier = Classifier.new(examples, apart(_, _, ruler))
   correct = List.filled_by(examples.size - 1, at => {
-    examples.size - model_mistakes(examples, at + 1, ruler).size
+    examples.size - model_mistakes(examples, at + 1, ruler, is_balanced: false).size
   })
 
   expect classifier.trials.map(trial => trial.correct) == correct
   expect classifier.neighborhood_size == 1 + (correct.find(correct.max() else 0) else 0)
 }
 
-fn model_average(examples: [Sample], size: Int, ruler: Ruler) -> F64 {
-  mistakes = model_mistakes(examples, size, ruler)
+fn model_average(examples: [Sample], size: Int, ruler: Ruler, is_balanced: Bool) -> F64 {
+  mistakes = model_mistakes(examples, size, ruler, is_balanced)
   labels = model_labels(examples)
   var total = 0.0
   for label in labels {
@@ -88,15 +98,36 @@ fn model_average(examples: [Sample], size: Int, ruler: Ruler) -> F64 {
   total / F64(labels.size)
 }
 
-fn expect_average(trial: Trial, examples: [Sample], ruler: Ruler) {
-  expect (trial.average - model_average(examples, trial.size, ruler)).abs() < 1e-14
+fn expect_average(trial: Trial, examples: [Sample], ruler: Ruler, is_balanced: Bool) {
+  expect (trial.average - model_average(examples, trial.size, ruler, is_balanced)).abs() < 1e-14
 }
 
 test "each size's average is the model's" (drawn: Drawn, varied: Varied, ruler: Ruler) {
   for examples in [samples(drawn), varied_samples(varied)] {
     for trial in Classifier.new(examples, apart(_, _, ruler)).trials {
-      expect_average(trial, examples, ruler)
+      expect_average(trial, examples, ruler, is_balanced: false)
     }
+  }
+}
+
+test "each balanced size is scored as the model does, and the best average is kept" (
+  drawn: Drawn,
+  varied: Varied,
+  ruler: Ruler,
+) {
+  for examples in [samples(drawn), varied_samples(varied)] {
+    classifier = Classifier.new(examples, apart(_, _, ruler), is_balanced: true)
+    expect classifier.trials.size == examples.size - 1
+    for trial in classifier.trials {
+      expect trial.correct
+        == examples.size - model_mistakes(examples, trial.size, ruler, is_balanced: true).size
+      expect_average(trial, examples, ruler, is_balanced: true)
+    }
+
+    averages = classifier.trials.map(trial => trial.average)
+    best = averages.max() else 0.0
+    expect classifier.neighborhood_size
+      == 1 + (averages.find_where(average => average >= best - 1e-9) else 0)
   }
 }
 
@@ -107,10 +138,11 @@ fn model_vote(
   all: [Sample],
   size: Int,
   ruler: Ruler,
+  is_balanced: Bool,
   left_out: Int? = none,
 ) -> Vote<Int> {
   examples = if left_out is some(position) { without(all, position) } else { copy all }
-  label = model_label(value, examples, size, ruler)
+  label = model_label(value, examples, size, ruler, is_balanced)
   voters = model_voters(value, examples, size, ruler)
     .map(at => at + Int(left_out is some(removed) and at >= removed))
     .map(position => Neighbor { position, distance: apart(value, all[position].value, ruler) })
@@ -123,25 +155,32 @@ fn model_vote(
 
 const spots_and_beyond = [-1, 0, 1, 2, 3, 4, 5, 6, 7, 8]
 
-fn expect_votes(examples: [Sample], ruler: Ruler, values: [Int]) {
-  classifier = Classifier.new(examples, apart(_, _, ruler))
+fn expect_votes(examples: [Sample], ruler: Ruler, is_balanced: Bool, values: [Int]) {
+  classifier = Classifier.new(examples, apart(_, _, ruler), is_balanced: is_balanced)
   for value in values {
     expect classifier.classify(value)
-      == model_vote(value, examples, classifier.neighborhood_size, ruler)
+      == model_vote(value, examples, classifier.neighborhood_size, ruler, is_balanced)
   }
 }
 
 test "the vote and its voters are the model's" (drawn: Drawn, ruler: Ruler) {
-  expect_votes(samples(drawn), ruler, spots_and_beyond)
+  expect_votes(samples(drawn), ruler, each(false, true), spots_and_beyond)
 }
 
-fn expect_suspects(examples: [Sample], ruler: Ruler) {
-  classifier = Classifier.new(examples, apart(_, _, ruler))
+fn expect_suspects(examples: [Sample], ruler: Ruler, is_balanced: Bool) {
+  classifier = Classifier.new(examples, apart(_, _, ruler), is_balanced: is_balanced)
   size = classifier.neighborhood_size
-  expected = model_mistakes(examples, size, ruler)
+  expected = model_mistakes(examples, size, ruler, is_balanced)
     .map(position => Suspect {
       position,
-      vote: model_vote(examples[position].value, examples, size, ruler, left_out: position),
+      vote: model_vote(
+        examples[position].value,
+        examples,
+        size,
+        ruler,
+        is_balanced,
+        left_out: position,
+      ),
     })
     .sorted_by(suspect => {
       against = suspect.vote.dissenters.size
@@ -152,7 +191,7 @@ fn expect_suspects(examples: [Sample], ruler: Ruler) {
 }
 
 test "the suspects are the examples that the model outvotes" (drawn: Drawn, ruler: Ruler) {
-  expect_suspects(samples(drawn), ruler)
+  expect_suspects(samples(drawn), ruler, is_balanced: each(false, true))
 }
 
 fn model_labels(examples: [Sample]) -> List<Int> {
@@ -161,8 +200,8 @@ fn model_labels(examples: [Sample]) -> List<Int> {
   labels
 }
 
-fn expect_report(examples: [Sample], ruler: Ruler) {
-  classifier = Classifier.new(examples, apart(_, _, ruler))
+fn expect_report(examples: [Sample], ruler: Ruler, is_balanced: Bool) {
+  classifier = Classifier.new(examples, apart(_, _, ruler), is_balanced: is_balanced)
   if examples.size == 1 {
     expect classifier.report().is_empty()
     return
@@ -171,7 +210,13 @@ fn expect_report(examples: [Sample], ruler: Ruler) {
   outcomes = positions_in(examples).map(
     at => (
       examples[at].label,
-      model_label(examples[at].value, without(examples, at), classifier.neighborhood_size, ruler),
+      model_label(
+        examples[at].value,
+        without(examples, at),
+        classifier.neighborhood_size,
+        ruler,
+        is_balanced,
+      ),
     )
   )
   labels = model_labels(examples)
@@ -193,8 +238,9 @@ test "the report counts what the model gives each label" (
   varied: Varied,
   ruler: Ruler,
 ) {
-  expect_report(samples(drawn), ruler)
-  expect_report(varied_samples(varied), ruler)
+  is_balanced = each(false, true)
+  expect_report(samples(drawn), ruler, is_balanced)
+  expect_report(varied_samples(varied), ruler, is_balanced)
 }
 
 type Percent = Int where 0 <= it <= 100
@@ -218,7 +264,8 @@ fn expect_offers(
   values: [Int],
   percents: [Int],
 ) {
-  classifier = Classifier.new(examples, apart(_, _, ruler))
+  is_balanced = each(false, true)
+  classifier = Classifier.new(examples, apart(_, _, ruler), is_balanced: is_balanced)
   size = classifier.neighborhood_size
   calibrated = Calibrated.new(classifier, held_out)
   doubts = held_out.map(sample => model_doubt(sample, examples, size, ruler)).sorted()
@@ -228,7 +275,7 @@ fn expect_offers(
     prediction = calibrated.predict(value)
     expect prediction.vote == classifier.classify(value)
 
-    winner = model_label(value, examples, size, ruler)
+    winner = model_label(value, examples, size, ruler, is_balanced)
     rivals = known
       .filter(label => label != winner)
       .map(label => (label, model_doubt(Sample { value, label }, examples, size, ruler)))
@@ -271,7 +318,7 @@ test "the offered labels are exact with a dozen labels too" (
 // This needs no model and no luck. If any example of a pool is equally likely to be the new one,
 // and the rest calibrate, then the chance of a miss is just the share of the pool that's missed.
 fn expect_coverage(examples: [Sample], pool: [Sample], ruler: Ruler, percent: Percent) {
-  classifier = Classifier.new(examples, apart(_, _, ruler))
+  classifier = Classifier.new(examples, apart(_, _, ruler), is_balanced: each(false, true))
   var misses = 0
   for position, sample in pool {
     held_out = without(pool, position)
@@ -547,18 +594,23 @@ test "large neighborhoods are scored as the model does" {
   expect correct.size == 249
   expect classifier.neighborhood_size == 1 + (correct.find(correct.max() else 0) else 0)
   for size in [12, classifier.neighborhood_size, 249] {
-    expect correct[size - 1] == 250 - model_mistakes(examples, size, :plain).size
-    expect_average(classifier.trials[size - 1], examples, :plain)
+    expect correct[size - 1]
+      == 250 - model_mistakes(examples, size, :plain, is_balanced: false).size
+    expect_average(classifier.trials[size - 1], examples, :plain, is_balanced: false)
   }
 }
 
 test "a large neighborhood votes as the model does" {
-  expect_votes(crowd(), :plain, along_the_line)
+  expect_votes(crowd(), :plain, each(false, true), along_the_line)
 }
 
-test "a large neighborhood finds the model's suspects" { expect_suspects(crowd(), :plain) }
+test "a large neighborhood finds the model's suspects" {
+  expect_suspects(crowd(), :plain, is_balanced: each(false, true))
+}
 
-test "a large neighborhood gets the model's report" { expect_report(crowd(), :plain) }
+test "a large neighborhood gets the model's report" {
+  expect_report(crowd(), :plain, is_balanced: each(false, true))
+}
 
 test "a large neighborhood offers the model's labels, of two or of forty" {
   percents = List.filled_by(101, percent => percent)

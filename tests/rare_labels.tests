@@ -1,5 +1,5 @@
 // What the package offers for a rare label, as a user sees it.
-import nearvote { Classifier, Example, LabelCount, LabelReport }
+import nearvote { Calibrated, Neighbor, Classifier, Example, LabelCount, LabelReport }
 
 type Label = ok | bad | red | green | blue | pink
 type Sample = Example<Int, Label>
@@ -42,7 +42,7 @@ test "the report and its misses follow the labels' first appearance" {
     + labeled(:blue, [21])
     + labeled(:red, [19, 3])
     + labeled(:green, [1])
-  classifier = Classifier.new(examples, gap, max_size: 1)
+  classifier = Classifier.new(examples, gap, max_size: 1, is_balanced: each(false, true))
   expect averages(classifier) == [4.0 / 9.0]
   expect classifier.report() == [
     LabelReport { label: Label.green, count: 2, correct: 2, misses: [] },
@@ -57,7 +57,7 @@ test "the report and its misses follow the labels' first appearance" {
 }
 
 test "an only example has an empty report" {
-  classifier = Classifier.new(labeled(:red, [0]), gap, max_size: 1)
+  classifier = Classifier.new(labeled(:red, [0]), gap, max_size: 1, is_balanced: each(false, true))
   expect classifier.report().is_empty() and classifier.classify(6).label == :red
 }
 
@@ -66,4 +66,44 @@ test "getting everything right is an average of exactly 1" {
   examples =
     labeled(:ok, List.filled(each(6, 9, 49), 0)) + labeled(:bad, List.filled(each(2, 6, 9), 100))
   expect averages(Classifier.new(examples, gap, max_size: 1)) == [1.0]
+}
+
+fn balanced_parts() -> Classifier<Int, Label> { Classifier.new(parts(), gap, is_balanced: true) }
+
+fn positions(voters: [Neighbor]) -> List<Int> { voters.map(voter => voter.position) }
+
+test "a classifier is only balanced if that's asked for" {
+  expect balanced_parts().is_balanced and not Classifier.new(parts(), gap).is_balanced
+}
+
+test "a balanced classifier chooses its size by the average" {
+  classifier = balanced_parts()
+  expect classifier.trials.map(trial => trial.correct) == [4, 5, 5, 6, 6, 5, 4]
+  expect averages(classifier) == twelfths([4, 7, 9, 10, 10, 9, 4])
+  expect classifier.neighborhood_size == 4
+
+  // Size 2 gets as many right.
+  expect Classifier.new(parts(), gap, max_size: 3, is_balanced: true).neighborhood_size == 3
+}
+
+test "a balanced classifier finds the rare label, at a cost to the common one" {
+  classifier = balanced_parts()
+  expect classifier.suspects().map(suspect => (suspect.position, suspect.vote.label))
+    == [(4, :bad), (5, :bad)]
+  expect classifier.report() == [
+    LabelReport { label: Label.ok, count: 6, correct: 4, misses: counts([(:bad, 2)]) },
+    LabelReport { label: Label.bad, count: 2, correct: 2, misses: [] },
+  ]
+
+  vote = classifier.classify(58)
+  expect vote.label == :bad
+  expect positions(vote.supporters) == [6, 7] and positions(vote.dissenters) == [5, 4]
+  expect Calibrated.new(classifier, []).predict(58).vote == vote
+}
+
+test "equal weights go to the nearest voter, and a share counts each voter once" {
+  // Three of the six ok tie with one of the two bad.
+  classifier = balanced_parts()
+  expect classifier.classify(49).label == :ok and classifier.classify(49).share() == 0.75
+  expect classifier.classify(53).label == :bad and classifier.classify(53).share() == 0.25
 }
