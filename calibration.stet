@@ -2,13 +2,14 @@
 //
 // Each label gets a measure of how doubtful it is for a value. The calibration set shows how
 // doubtful true labels turn out to be, and a label is offered unless it's more doubtful than the
-// wanted share of those.
+// wanted share of those. For a confidence that holds for each label, only its own examples count.
 
 part proofs/calibration
 
 import ./classifier { Classifier }
 import ./neighbors { Example, InvalidDistance, Neighbor }
 import ./poll { Poll, vote_is_outcome, voters_are_counted }
+import ./reporting { LabelCount }
 import ./voting { Vote, hold_vote, voter_count }
 
 // How often the true label should be among those that are offered, such as 0.9.
@@ -20,8 +21,9 @@ pub type Prediction<L: Owned + Copy> {
   internal readonly rivals: List<Rival<L>>,
 }
 
-// A label that lost the vote. It's offered at any confidence above `level`.
-internal data Rival<L> { label: L, level: F64 }
+// A label that lost the vote. It's offered at any confidence above `level`, and at any confidence
+// for each label above `own_level`.
+internal data Rival<L> { label: L, level: F64, own_level: F64 }
 
 // Returns the plausible labels, starting with the vote's winner and then the least doubtful. With
 // n calibration examples, a confidence above n / (n + 1) can't rule any out.
@@ -37,6 +39,14 @@ pub fn Prediction.labels(self, confidence: Confidence) -> List<L> {
   labels
 }
 
+// Like `labels`, but the confidence holds for each label separately, however rare it is. A label
+// with m calibration examples can't be ruled out at a confidence above m / (m + 1).
+pub fn Prediction.labels_for_each(self, confidence: Confidence) -> List<L> {
+  var labels: List<L> = [copy @vote.label]
+  labels.append(@rivals.filter(rival => rival.own_level < confidence).map(rival => rival.label))
+  labels
+}
+
 // `against` is the share of the voters that didn't vote for a label. That alone is too coarse, as
 // a small neighborhood gives most labels no votes, and they'd be offered all together or not at
 // all. So ties go by `remoteness`: how much farther the label's nearest example is than the nearest
@@ -45,11 +55,13 @@ internal type Doubt { against: F64, remoteness: F64 }
 
 pub Doubt is Ordered
 
-// `labels` has those of both the examples and the calibration set. `true_doubts` is sorted.
+// `labels` has those of both the examples and the calibration set. `true_doubts` is sorted, and
+// so is each label's part of it in `doubts_by_label`.
 pub type Calibrated<T: Owned + Copy, L: Owned + Copy + Key> {
   pub readonly classifier: Classifier<T, L>,
   labels: List<L>,
   internal readonly true_doubts: List<Doubt>,
+  doubts_by_label: Map<L, List<Doubt>>,
 }
   claim is_ascending(@true_doubts)
   claim @labels.all_distinct(label => label)
@@ -100,8 +112,30 @@ pub fn Calibrated.new(
     true_doubts,
     held_out.map(example => doubt_in(classifier.poll(example.value), example.label)),
   )
+  doubts_by_label = split_by_label(true_doubts, held_out)
   true_doubts.sort()
-  Calibrated { classifier, labels: labels.keys(), true_doubts }
+  Calibrated { classifier, labels: labels.keys(), true_doubts, doubts_by_label }
+}
+
+// Takes a doubt for each example, and returns each label's doubts, sorted.
+fn split_by_label<T, L: Owned + Copy + Key>(
+  doubts: [Doubt],
+  examples: [Example<T, L>],
+) -> Map<L, List<Doubt>> {
+  require doubts.size == examples.size
+
+  var groups = Map<L, List<Doubt>>()
+  for position, example in examples {
+    groups.get_or_insert(example.label, []).push(doubts[position])
+  }
+
+  for _, edit group in groups { group.sort() }
+  groups
+}
+
+// The sorted doubts of the calibration examples that have this label.
+fn Calibrated.own_doubts(self, label: L) -> [Doubt] {
+  if @doubts_by_label.get(label) is some(doubts) { doubts[..] } else { [] }
 }
 
 // Votes on a value, and weighs each label that lost against the calibration set.
@@ -140,7 +174,11 @@ pub fn Calibrated.predict(self, value: T) -> Prediction<L> fails InvalidDistance
   doubted = losers.map(label => (label, doubt_of(label, ranking, @classifier)))
   spec unordered = doubted
   ordered = doubted.sorted_by(((_, doubt)) => doubt)
-  rivals = ordered.map(((label, doubt)) => Rival { label, level: level_of(doubt, @true_doubts) })
+  rivals = ordered.map(((label, doubt)) => Rival {
+    label,
+    level: level_of(doubt, @true_doubts),
+    own_level: level_of(doubt, @own_doubts(label)),
+  })
 
   spec poll = @classifier.poll(value)
   proof {
@@ -184,6 +222,15 @@ pub fn Calibrated.predict(self, value: T) -> Prediction<L> fails InvalidDistance
   }
 
   Prediction { vote, rivals }
+}
+
+// Returns the labels that have too few calibration examples for `labels_for_each` ever to rule them
+// out at this confidence, each with the number that it has. They're in order of first appearance,
+// in the classifier's examples and then in the calibration set.
+pub fn Calibrated.always_offered(self, confidence: Confidence) -> List<LabelCount<L>> {
+  @labels
+    .map(label => LabelCount { label, count: @own_doubts(label).size })
+    .filter(known => F64(known.count) / F64(known.count + 1) < confidence)
 }
 
 // The share of the true labels that were less doubtful, where the new value counts as one more.

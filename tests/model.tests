@@ -255,8 +255,14 @@ fn model_doubt(sample: Sample, examples: [Sample], size: Int, ruler: Ruler) -> (
   (against, if far == near { 0.0 } else { far - near })
 }
 
-// Expects the winner, and then each label that's within the textbook threshold, least doubtful
-// first.
+// The textbook threshold, for true doubts that are sorted.
+fn is_within(doubt: (F64, F64), doubts: [(F64, F64)], percent: Int) -> Bool {
+  place = ((doubts.size + 1) * percent).ceil_div(100)
+  place > doubts.size or (place > 0 and doubt <= doubts[place - 1])
+}
+
+// Expects the winner, and then each label that's within the threshold, least doubtful first. For a
+// confidence for each label, that comes from the label's own calibration examples.
 fn expect_offers(
   examples: [Sample],
   held_out: [Sample],
@@ -270,6 +276,23 @@ fn expect_offers(
   calibrated = Calibrated.new(classifier, held_out)
   doubts = held_out.map(sample => model_doubt(sample, examples, size, ruler)).sorted()
   known = model_labels(examples + held_out)
+  own_doubts = Map.of(
+    known,
+    label => (
+      label,
+      held_out
+        .filter(sample => sample.label == label)
+        .map(sample => model_doubt(sample, examples, size, ruler))
+        .sorted(),
+    ),
+  )
+
+  for percent in percents {
+    expect calibrated.always_offered(F64(percent) / 100.0)
+      == known
+        .map(label => LabelCount { label, count: own_doubts[label].size })
+        .filter(own => percent * (own.count + 1) > own.count * 100)
+  }
 
   for value in values {
     prediction = calibrated.predict(value)
@@ -281,15 +304,14 @@ fn expect_offers(
       .map(label => (label, model_doubt(Sample { value, label }, examples, size, ruler)))
       .sorted_by(((_, doubt)) => doubt)
     for percent in percents {
-      place = ((held_out.size + 1) * percent).ceil_div(100)
-      var expected: List<Int> = [winner]
+      var expected: List<Int> = [winner], expected_for_each: List<Int> = [winner]
       for (label, doubt) in rivals {
-        if place > doubts.size or (place > 0 and doubt <= doubts[place - 1]) {
-          expected.push(label)
-        }
+        if is_within(doubt, doubts, percent) { expected.push(label) }
+        if is_within(doubt, own_doubts[label], percent) { expected_for_each.push(label) }
       }
 
       expect prediction.labels(F64(percent) / 100.0) == expected
+      expect prediction.labels_for_each(F64(percent) / 100.0) == expected_for_each
     }
   }
 }
@@ -319,18 +341,26 @@ test "the offered labels are exact with a dozen labels too" (
 // and the rest calibrate, then the chance of a miss is just the share of the pool that's missed.
 fn expect_coverage(examples: [Sample], pool: [Sample], ruler: Ruler, percent: Percent) {
   classifier = Classifier.new(examples, apart(_, _, ruler), is_balanced: each(false, true))
-  var misses = 0
+  confidence = F64(percent) / 100.0
+  var misses = 0, missed_for_each = List<Int>()
   for position, sample in pool {
     held_out = without(pool, position)
-    offered =
-      Calibrated.new(classifier, held_out).predict(sample.value).labels(F64(percent) / 100.0)
+    prediction = Calibrated.new(classifier, held_out).predict(sample.value)
 
     // A label that was never seen can't be offered.
     is_known = (examples + held_out).any(example => example.label == sample.label)
-    if is_known and not offered.has(sample.label) { misses += 1 }
+    if not is_known { continue }
+    if not prediction.labels(confidence).has(sample.label) { misses += 1 }
+    if not prediction.labels_for_each(confidence).has(sample.label) {
+      missed_for_each.push(sample.label)
+    }
   }
 
   expect misses * 100 <= pool.size * (100 - percent)
+  for label in model_labels(pool) {
+    expect missed_for_each.count(missed => missed == label) * 100
+      <= pool.count(sample => sample.label == label) * (100 - percent)
+  }
 }
 
 test "the true label is offered as often as was asked" (

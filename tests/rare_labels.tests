@@ -107,3 +107,45 @@ test "equal weights go to the nearest voter, and a share counts each voter once"
   expect classifier.classify(49).label == :ok and classifier.classify(49).share() == 0.75
   expect classifier.classify(53).label == :bad and classifier.classify(53).share() == 0.25
 }
+
+fn colors_calibrated_on(held_out: [Sample]) -> Calibrated<Int, Label> {
+  colors = labeled(:red, [0, 2]) + labeled(:green, [10, 12]) + labeled(:blue, [20, 22])
+  Calibrated.new(Classifier.new(colors, gap, max_size: 1), held_out)
+}
+
+test "a confidence for each label may skip a label and offer a more doubtful one" {
+  held_out = labeled(:red, [1, 3, 4]) + labeled(:green, [9, 11, 13]) + labeled(:blue, [21, 15, 5])
+  prediction = colors_calibrated_on(held_out).predict(5)
+  expect prediction.labels_for_each(each(0.0, 0.5)) == [:red]
+  expect prediction.labels_for_each(each(0.7, 0.75)) == [:red, :blue]
+  expect prediction.labels_for_each(0.76) == [:red, :green, :blue]
+  expect prediction.labels(0.7) == [:red] and prediction.labels(0.75) == [:red, :green]
+}
+
+test "labels with too few calibration examples are listed, and always offered" {
+  calibrated =
+    colors_calibrated_on(labeled(:red, [1, 3, 4]) + labeled(:green, [9]) + labeled(:pink, [30]))
+  expect calibrated.always_offered(0.0).is_empty()
+  expect calibrated.always_offered(0.5) == counts([(:blue, 0)])
+  expect calibrated.always_offered(0.75) == counts([(:green, 1), (:blue, 0), (:pink, 1)])
+  expect calibrated.always_offered(1.0) == counts([(:red, 3), (:green, 1), (:blue, 0), (:pink, 1)])
+  expect calibrated.predict(1).labels_for_each(0.0) == [:red]
+  expect calibrated.predict(1).labels_for_each(0.5) == [:red, :blue, :pink]
+}
+
+test "a balanced winner comes first, though it's the more doubtful label" {
+  calibrated = Calibrated.new(balanced_parts(), labeled(:ok, [15, 25, 35]) + labeled(:bad, [58]))
+  expect calibrated.predict(53).labels(0.7) == [:bad, :ok]
+  expect calibrated.predict(53).labels_for_each(0.7) == [:bad]
+  expect calibrated.predict(49).labels_for_each(0.5) == [:ok]
+  expect calibrated.predict(49).labels_for_each(0.6) == [:ok, :bad]
+}
+
+test "rounding doesn't move the number of examples that a confidence needs" {
+  calibrated =
+    colors_calibrated_on(labeled(:red, List.filled(9, 1)) + labeled(:green, List.filled(99, 11)))
+  expect calibrated.always_offered(0.9) == counts([(:blue, 0)])
+  expect calibrated.always_offered(0.99) == counts([(:red, 9), (:blue, 0)])
+  expect calibrated.predict(21).labels_for_each(0.9) == [:blue]
+  expect calibrated.predict(21).labels_for_each(0.99) == [:blue, :red]
+}
