@@ -70,6 +70,10 @@ fn main() {
     "With {trial.size} neighbors, {trial.correct} of {examples.size} left-out examples "
       + "get their own label."
   )
+  for row in classifier.report() {
+    Console.print("  {row.label.name}: {row.correct} of {row.count}")
+  }
+
   print_suspects(classifier)
 
   calibrated = Calibrated.new(classifier, held_out)

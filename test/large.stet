@@ -35,6 +35,48 @@ fn check(holds: Bool, rule: Str) {
   if not holds { panic("expected that {rule}") }
 }
 
+// Makes one word rare, which a plain vote and a plain confidence then neglect.
+fn check_rare_label(edit rng: random.Rng) {
+  rare = words[0]
+  examples =
+    garbled(1500, edit rng).filter(example => example.label != rare) + garbled(150, edit rng)
+  plain = Classifier.new(examples, edit_distance)
+  balanced = Classifier.new(examples, edit_distance, is_balanced: true)
+  plain_found = found(rare, plain)
+  balanced_found = found(rare, balanced)
+  check(balanced_found > plain_found, "balancing finds the rare label more often")
+
+  held_out =
+    garbled(5000, edit rng).filter(example => example.label != rare) + garbled(500, edit rng)
+  calibrated = Calibrated.new(plain, held_out)
+  check(calibrated.always_offered(0.9).is_empty(), "every label can be ruled out")
+  fresh = garbled(3500, edit rng).filter(example => example.label == rare)
+  var covered = 0, covered_for_each = 0
+  for example in fresh {
+    prediction = calibrated.predict(example.value)
+    covered += Int(prediction.labels(0.9).has(rare))
+    covered_for_each += Int(prediction.labels_for_each(0.9).has(rare))
+  }
+
+  // With about 70 calibration examples, one standard deviation of the rate is about 4%.
+  check(covered * 100 < fresh.size * 70, "a plain confidence neglects the rare label")
+  check(covered_for_each * 100 >= fresh.size * 82, "a confidence for each label covers it")
+  Console.print(
+    "rare label found {plain_found}, balanced {balanced_found}, "
+      + "covered {covered} of {fresh.size}, for each {covered_for_each}"
+  )
+}
+
+// How many of a label's examples the report says are right.
+fn found(label: Str, classifier: Classifier<Text, Text>) -> Size {
+  report = classifier.report()
+  check(
+    report.sum(row => row.correct) == classifier.trials[classifier.neighborhood_size - 1].correct,
+    "the report adds up to the trial",
+  )
+  report.first_where(row => row.label == label)?.correct else panic("the label has examples")
+}
+
 fn main() {
   var rng = random.new(1)
   examples = garbled(1500, edit rng)
@@ -70,4 +112,5 @@ fn main() {
     "size {classifier.neighborhood_size}, correct {correct}, covered {covered}, "
       + "offered {offered}, kept {store.examples.size}, conflicts {store.conflicts.size}"
   )
+  check_rare_label(edit rng)
 }
