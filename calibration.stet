@@ -42,6 +42,12 @@ pub fn Prediction.labels(self, confidence: Confidence) -> List<L> {
 // Like `labels`, but the confidence holds for each label separately, however rare it is. A label
 // with m calibration examples can't be ruled out at a confidence above m / (m + 1).
 pub fn Prediction.labels_for_each(self, confidence: Confidence) -> List<L> {
+  claim identical(result.first(), some(@vote.label))
+  claim identical(
+    result[1..],
+    @rivals.filter(rival => rival.own_level < confidence).map(rival => rival.label),
+  )
+
   var labels: List<L> = [copy @vote.label]
   labels.append(@rivals.filter(rival => rival.own_level < confidence).map(rival => rival.label))
   labels
@@ -61,10 +67,11 @@ pub type Calibrated<T: Owned + Copy, L: Owned + Copy + Key> {
   pub readonly classifier: Classifier<T, L>,
   labels: List<L>,
   internal readonly true_doubts: List<Doubt>,
-  doubts_by_label: Map<L, List<Doubt>>,
+  internal readonly doubts_by_label: Map<L, List<Doubt>>,
 }
   claim is_ascending(@true_doubts)
   claim @labels.all_distinct(label => label)
+  claim every _, doubts in @doubts_by_label { is_ascending(doubts) }
 
 // Calibrates a classifier on examples that it wasn't trained on. They have to be a fair sample of
 // the values to come, so don't weed out the hard ones. They never vote.
@@ -87,6 +94,17 @@ pub fn Calibrated.new(
       result.true_doubts,
       held_out.map(example => doubt_in((old classifier).poll(example.value), example.label)),
     )
+  }
+
+  claim if succeeds {
+    every label: L {
+      is_permutation(
+        group_in(result.doubts_by_label, label),
+        held_out
+          .filter(example => example.label == label)
+          .map(example => doubt_in((old classifier).poll(example.value), example.label)),
+      )
+    }
   }
 
   var labels = Set.of(classifier.examples.map(example => example.label))
@@ -113,6 +131,22 @@ pub fn Calibrated.new(
     held_out.map(example => doubt_in(classifier.poll(example.value), example.label)),
   )
   doubts_by_label = split_by_label(true_doubts, held_out)
+  prove every label: L {
+    identical(
+      part_for(label, true_doubts, held_out),
+      held_out
+        .filter(example => example.label == label)
+        .map(example => doubt_in(classifier.poll(example.value), example.label)),
+    )
+  } by {
+    part_is_filter(
+      label,
+      true_doubts,
+      held_out,
+      example => doubt_in(classifier.poll(example.value), example.label),
+    )
+  }
+
   true_doubts.sort()
   Calibrated { classifier, labels: labels.keys(), true_doubts, doubts_by_label }
 }
@@ -123,18 +157,46 @@ fn split_by_label<T, L: Owned + Copy + Key>(
   examples: [Example<T, L>],
 ) -> Map<L, List<Doubt>> {
   require doubts.size == examples.size
+  proved require every doubt in doubts { doubt.is_comparable() }
+
+  claim every _, group in result { is_ascending(group) }
+  claim every label: L {
+    is_permutation(group_in(result, label), part_for(label, doubts, examples))
+  }
 
   var groups = Map<L, List<Doubt>>()
   for position, example in examples {
+    invariant every label: L {
+      identical(group_in(groups, label), part_for(label, doubts, examples[..position]))
+    }
+
+    invariant every _, group in groups {
+      every doubt in group { doubt.is_comparable() }
+    }
+
     groups.get_or_insert(example.label, []).push(doubts[position])
   }
 
-  for _, edit group in groups { group.sort() }
+  spec unsorted = groups
+  for _, edit group in groups {
+    invariant every label: L {
+      is_permutation(group_in(groups, label), group_in(unsorted, label))
+    }
+
+    invariant every label, other in groups {
+      (every doubt in other { doubt.is_comparable() }) and (_rest.has(label) or is_ascending(other))
+    }
+
+    group.sort()
+  }
+
   groups
 }
 
 // The sorted doubts of the calibration examples that have this label.
 fn Calibrated.own_doubts(self, label: L) -> [Doubt] {
+  claim identical(result, group_in(@doubts_by_label, label)) and is_ascending(result)
+
   if @doubts_by_label.get(label) is some(doubts) { doubts[..] } else { [] }
 }
 
@@ -157,6 +219,13 @@ pub fn Calibrated.predict(self, value: T) -> Prediction<L> fails InvalidDistance
         rival.level,
         share_below(doubt_in(@classifier.poll(value), rival.label), @true_doubts),
       )
+        and identical(
+          rival.own_level,
+          share_below(
+            doubt_in(@classifier.poll(value), rival.label),
+            group_in(@doubts_by_label, rival.label),
+          ),
+        )
     }
   }
 
@@ -197,6 +266,10 @@ pub fn Calibrated.predict(self, value: T) -> Prediction<L> fails InvalidDistance
     prove every at, rival in rivals {
       identical(doubt_in(poll, rival.label), ordered[at].1)
         and identical(rival.level, share_below(ordered[at].1, @true_doubts))
+        and identical(
+          rival.own_level,
+          share_below(ordered[at].1, group_in(@doubts_by_label, rival.label)),
+        )
     }
 
     // No step loses or repeats a label.
@@ -299,6 +372,18 @@ spec fn remoteness_in<L: Equal>(poll: Poll<L>, label: L) -> F64 {
 
 internal spec fn share_below(doubt: Doubt, true_doubts: [Doubt]) -> F64 {
   F64(true_doubts.count(known => known < doubt)) / F64(true_doubts.size + 1)
+}
+
+internal spec fn group_in<L: Key>(groups: Map<L, List<Doubt>>, label: L) -> [Doubt] {
+  if groups.get(label) is some(group) { group[..] } else { [] }
+}
+
+// Takes a doubt for each example, and returns those of the examples that have this label.
+spec fn part_for<T, L: Equal>(label: L, doubts: [Doubt], examples: [Example<T, L>]) -> [Doubt] {
+  last = examples.size - 1
+  if last < 0 or last >= doubts.size { return [] }
+  before = part_for(label, doubts, examples[..last])
+  if examples[last].label == label { before + [doubts[last]] } else { before }
 }
 
 spec fn is_ascending(doubts: [Doubt]) -> Bool {

@@ -59,6 +59,13 @@ pub fn Classifier.new(
     }
   }
 
+  claim if succeeds {
+    every trial in result.trials {
+      has_true_average(trial, result.examples, result.distance, is_balanced)
+        and 0.0 <= trial.average <= 1.0
+    }
+  }
+
   claim if succeeds and result.examples.size > 1 {
     result.trials.size == min(result.examples.size - 1, max_size else result.examples.size)
       and if is_balanced {
@@ -70,9 +77,18 @@ pub fn Classifier.new(
 
   if examples.is_empty() { fail NoExamples {} }
   others = examples.size - 1
-  trials = try_sizes(examples, distance, min(max_size else others, others), is_balanced)
-  neighborhood_size = if is_balanced { best_size_on_average(trials) } else { best_size(trials) }
-  Classifier { examples, neighborhood_size, is_balanced, trials, distance }
+  credits = credits_of(examples)
+  var classifier = Classifier { examples, neighborhood_size: 1, is_balanced, trials: [], distance }
+  tallies = classifier.try_sizes(min(max_size else others, others), credits)
+  trials = trials_from(tallies, credits)
+  classifier.neighborhood_size = if is_balanced {
+    best_size_on_average(trials)
+  } else {
+    best_size(trials)
+  }
+
+  classifier.trials = trials
+  classifier
 }
 
 // Returns the label that the nearest examples vote for, and who voted which way.
@@ -184,59 +200,97 @@ fn rank_others<T, L>(
   rank(measure(examples[position].value, examples, distance, from: position), left_out: position)
 }
 
-fn try_sizes<T, L: Owned + Copy + Key>(
-  examples: [Example<T, L>],
-  distance: fn(T, T) -> F64,
-  max_size: Size,
-  is_balanced: Bool,
-) -> List<Trial> {
-  require max_size < examples.size
+// Returns a tally for each size, from 1 up.
+fn Classifier.try_sizes(self, max_size: Size, credits: [i128]) -> List<Tally> {
+  require max_size < @examples.size
+  proved require are_credits(credits, @examples)
 
+  claim succeeds == all_measurable(@examples, @distance)
   claim if succeeds {
-    result.size == max_size and every at, trial in result { trial.size == at + 1 }
-  }
-
-  claim succeeds == all_measurable(examples, distance)
-  claim if succeeds {
-    every trial in result {
-      trial.correct == score(trial.size, examples.size, examples, distance, is_balanced)
+    result.size == max_size and every at, tally in result {
+      tally.correct == score(at + 1, @examples.size, @examples, @distance, @is_balanced)
     }
   }
 
-  credits = credits_of(examples)
+  claim if succeeds {
+    every at, tally in result {
+      tally.credit == credit_earned(at + 1, @examples.size, @examples, @distance, @is_balanced)
+        and 0 <= tally.credit <= credits.sum()
+    }
+  }
+
   var tallies = List.filled(max_size, Tally { correct: 0, credit: 0 })
-  for position in 0..examples.size {
+  for position in 0..@examples.size {
     invariant tallies.size == max_size and every at, tally in tallies {
-      tally.correct == score(at + 1, position, examples, distance, is_balanced)
+      tally.correct == score(at + 1, position, @examples, @distance, @is_balanced)
     }
 
+    invariant every at, tally in tallies {
+      tally.credit == credit_earned(at + 1, position, @examples, @distance, @is_balanced)
+        and 0 <= tally.credit <= credits[..position].sum()
+    }
+
+    invariant credits[..position].sum() <= position * label_credit
     invariant every done in 0..position {
-      poll_without(done, examples, distance, 1, false).is_measurable()
+      poll_without(done, @examples, @distance, 1, false).is_measurable()
     }
 
-    others = rank_others(position, examples, distance)
+    others = rank_others(position, @examples, @distance)
     spec before = tallies
-    score_example(edit tallies, position, credits[position], others, examples, is_balanced)
+    score_example(edit tallies, position, credits[position], others, @examples, @is_balanced)
     prove every at, tally in tallies {
       tally.correct
-        == before[at].correct
-          + Int(gets_own_label(position, at + 1, examples, distance, is_balanced))
+          == before[at].correct
+            + Int(gets_own_label(position, at + 1, @examples, @distance, @is_balanced))
+        and tally.credit
+          == before[at].credit
+            + if gets_own_label(position, at + 1, @examples, @distance, @is_balanced) {
+              credits[position]
+            } else {
+              0
+            }
     } by {
       leader_is_winner(
-        poll_without(position, examples, distance, at + 1, is_balanced),
+        poll_without(position, @examples, @distance, at + 1, @is_balanced),
         others,
-        examples,
-        examples[position].label,
+        @examples,
+        @examples[position].label,
       )
     }
   }
 
-  possible = F64(credits.sum())
-  List.filled_by(max_size, at => Trial {
+  tallies
+}
+
+fn trials_from(tallies: [Tally], credits: [i128]) -> List<Trial> {
+  proved require not credits.is_empty() and every credit in credits { 1 <= credit <= label_credit }
+  proved require every tally in tallies { 0 <= tally.credit <= credits.sum() }
+
+  claim never panics
+  claim result.size == tallies.size and every at, trial in result {
+    trial.size == at + 1
+      and trial.correct == tallies[at].correct
+      and is_fraction(trial.average, tallies[at].credit, credits.sum())
+      and 0.0 <= trial.average <= 1.0
+  }
+
+  proof credits_fit(credits)
+  possible = credits.sum()
+  List.filled_by(tallies.size, at => Trial {
     size: at + 1,
     correct: tallies[at].correct,
-    average: F64(tallies[at].credit) / possible,
+    average: fraction(tallies[at].credit, possible),
   })
+}
+
+// Divides before converting, since turning each number into a float would round them both.
+fn fraction(part: i128, whole: i128) -> F64 {
+  require 0 <= part <= whole, whole >= 1
+
+  claim is_fraction(result, part, whole) and 0.0 <= result <= 1.0
+
+  steps = i128(1 << 62).mul_div(part, whole, :floor) else never
+  F64(Int(steps)) / F64(1 << 62)
 }
 
 // The examples that one size has got right so far, and their total credit.
@@ -249,6 +303,9 @@ const label_credit: i128 = 1 << 78
 
 // Returns what each example is worth, which is an equal part of its label's credit.
 fn credits_of<T, L: Owned + Copy + Key>(examples: [Example<T, L>]) -> List<i128> {
+  claim are_credits(result, examples)
+  claim result.sum() == range_list(0, examples.size).sum(position => credit_of(position, examples))
+
   counts = count_labels(examples.map(example => example.label))
   examples.map(example => label_credit / (counts.get(example.label) else panic("it was counted")))
 }
@@ -267,7 +324,10 @@ fn score_example<T, L: Owned + Copy + Key>(
   proved require position < examples.size
   proved require is_nearest_first(others) and tallies.size <= others.size
   proved require every tally in tallies { tally.correct <= position }
+  proved require 0 <= credit <= label_credit
+  proved require every tally in tallies { 0 <= tally.credit <= position * label_credit }
 
+  claim never panics
   claim tallies.size == (old tallies).size and every at, tally in tallies {
     tally.correct
       == (old tallies)[at].correct + Int(
@@ -277,6 +337,12 @@ fn score_example<T, L: Owned + Copy + Key>(
           census_of(others, examples, is_balanced),
         )
       )
+  }
+
+  claim every at, tally in tallies {
+    tally.credit
+      == (old tallies)[at].credit
+        + if tally.correct > (old tallies)[at].correct { credit } else { 0 }
   }
 
   winners = leaders(ballots_of(others, examples), take_census(others, examples, is_balanced))
@@ -303,6 +369,10 @@ fn best_size(trials: [Trial]) -> NeighborhoodSize {
 }
 
 fn best_size_on_average(trials: [Trial]) -> NeighborhoodSize {
+  proved require every at, trial in trials { trial.size == at + 1 and 0.0 <= trial.average <= 1.0 }
+
+  claim if trials.is_empty() { result == 1 } else { is_best_on_average(result, trials) }
+
   best = trials.map(trial => trial.average).max() else return 1
   trials.first_where(trial => best - trial.average <= 1e-9)?.size
     else panic("the best is near enough to itself")
@@ -318,6 +388,56 @@ spec fn score<T, L: Equal>(
 ) -> Int {
   range_list(0, count)
     .count(position => gets_own_label(position, size, examples, distance, is_balanced))
+}
+
+// Each label has the same credit, split evenly among its examples. So the part of all the credit
+// that's earned is the fraction of each label's examples that are right, averaged over the labels.
+spec fn has_true_average<T, L: Equal>(
+  trial: Trial,
+  examples: [Example<T, L>],
+  distance: fn(T, T) -> F64,
+  is_balanced: Bool,
+) -> Bool {
+  possible = range_list(0, examples.size).sum(position => credit_of(position, examples))
+  is_fraction(
+    trial.average,
+    credit_earned(trial.size, examples.size, examples, distance, is_balanced),
+    possible,
+  )
+}
+
+// The number is `part / whole`, to 62 binary places.
+spec fn is_fraction(number: F64, part: Int, whole: Int) -> Bool {
+  steps = (1 << 62) * part / max(whole, 1)
+  whole >= 1 and 0 <= steps <= 1 << 62 and identical(number, F64(steps) / F64(1 << 62))
+}
+
+// The credit of those of the first `count` examples that get their own label.
+spec fn credit_earned<T, L: Equal>(
+  size: Int,
+  count: Int,
+  examples: [Example<T, L>],
+  distance: fn(T, T) -> F64,
+  is_balanced: Bool,
+) -> Int {
+  range_list(0, count).sum(position => {
+    if gets_own_label(position, size, examples, distance, is_balanced) {
+      credit_of(position, examples)
+    } else {
+      0
+    }
+  })
+}
+
+spec fn are_credits<T, L: Equal>(credits: [i128], examples: [Example<T, L>]) -> Bool {
+  credits.size == examples.size and every position, credit in credits {
+    credit == credit_of(position, examples) and 1 <= credit <= label_credit
+  }
+}
+
+spec fn credit_of<T, L: Equal>(position: Int, examples: [Example<T, L>]) -> Int {
+  own = examples.get(position) else return 0
+  (1 << 78) / max(examples.count(example => example.label == own.label), 1)
 }
 
 spec fn gets_own_label<T, L: Equal>(
@@ -361,4 +481,11 @@ spec fn Classifier.poll_of_others(self, position: Int) -> Poll<L> {
   require 0 <= position < @examples.size
 
   poll_without(position, @examples, @distance, @neighborhood_size, @is_balanced)
+}
+
+proof fn credits_fit(credits: [i128]) {
+  require every credit in credits { 1 <= credit <= label_credit }
+
+  claim credits.size <= credits.sum() <= credits.size * (1 << 78)
+  claim every end in 0..=credits.size { 0 <= credits[..end].sum() <= end * (1 << 78) }
 }

@@ -1,5 +1,8 @@
 // The vote among a value's nearest examples. Each voter has one vote, and the heaviest label wins.
 // A label's weight is its votes, which a balanced vote divides by its number of examples.
+
+part proofs/voting
+
 import ./neighbors { Example, Neighbor, is_nearest_first }
 
 // The label that won, and the examples that voted for and against it, each nearest first.
@@ -34,8 +37,21 @@ pub fn voter_count(ranking: [Neighbor], size: Size) -> Size {
 
 // Returns how many times each label appears.
 pub fn count_labels<L: Key + Copy + Owned>(labels: [L]) -> Map<L, Int> {
+  claim every label: L {
+    result.has(label) == (labels.count_of(label) > 0)
+      and (result.get(label) else 0) == labels.count_of(label)
+  }
+
   var counts = Map<L, Int>()
-  for label in labels { counts.increment(label) }
+  for done, label in labels {
+    invariant every other: L {
+      counts.has(other) == (labels[..done].count_of(other) > 0)
+        and (counts.get(other) else 0) == labels[..done].count_of(other)
+    }
+
+    counts.increment(label)
+  }
+
   counts
 }
 
@@ -75,10 +91,10 @@ pub fn leaders<L: Key + Copy + Owned>(ballots: [L], census: [L]) -> List<L> {
     }
 
     invariant every at in 0..done {
-      standings.get(ballots[at]) is some(standing)
-        and firsts[standing.arrival] <= at
-        and not standing.beats(best)
+      standings.get(ballots[at]) is some(standing) and firsts[standing.arrival] <= at
     }
+
+    invariant done == 0 or leads_from(firsts[best.arrival], ballots[..done], census)
 
     invariant if done == 0 {
       best.votes == 0 and best.divisor == 1
@@ -99,6 +115,20 @@ pub fn leaders<L: Key + Copy + Owned>(ballots: [L], census: [L]) -> List<L> {
       else Standing { votes: 0, divisor: divisors.get(label) else 1, arrival: standings.size }
     standing.votes += 1
     standings[label] = standing
+    proof {
+      if done > 0 {
+        lead_passes(firsts[best.arrival], firsts[standing.arrival], ballots, done, census)
+      }
+
+      prove standing.votes == ballots[..done + 1].count_of(label)
+        and standing.divisor == divisor(label, census)
+      prove if done == 0 or found[done - 1] == label { standing.beats(best) }
+      prove if done > 0 and found[done - 1] != label {
+        margin(label, found[done - 1], ballots[..done + 1], census)
+          == standing.votes * best.divisor - best.votes * standing.divisor
+      }
+    }
+
     if standing.beats(best) {
       best = standing
       found.push(label)

@@ -19,3 +19,22 @@ proof fn nearest_are_first<L: Equal>(poll: Poll<L>, ranking: [Neighbor], label: 
 
   prove every neighbor in ranking { poll.candidates().has(neighbor.position) }
 }
+
+proof fn part_is_filter<T, L: Equal>(
+  label: L,
+  doubts: [Doubt],
+  examples: [Example<T, L>],
+  doubt_for: fn(Example<T, L>) -> Doubt,
+) {
+  require examples.size <= doubts.size
+  require every at, example in examples { identical(doubts[at], doubt_for(example)) }
+
+  claim identical(
+    part_for(label, doubts, examples),
+    examples.filter(example => example.label == label).map(doubt_for),
+  )
+
+  if not examples.is_empty() {
+    part_is_filter(label, doubts, examples[..examples.size - 1], doubt_for)
+  }
+}

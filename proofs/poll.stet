@@ -160,6 +160,16 @@ pub proof fn leader_is_winner<T, L: Equal>(
   claim leads(label, ballots_cast(ranking, poll.size, examples), census) == poll.is_winner(label)
 
   ballots = ballots_cast(ranking, poll.size, examples)
+  prove every ballot in ballots { poll.divisor(ballot) == divisor(ballot, census) } by {
+    count_by_rank(poll, ranking, position => poll.has_label(position, ballot))
+    prove if poll.is_balanced {
+      census.count_of(ballot)
+        == ranking.count(neighbor => poll.has_label(neighbor.position, ballot))
+    }
+
+    prove if poll.is_balanced { census.has(ballot) and census.count_of(ballot) > 0 }
+  }
+
   leader_wins(poll, ranking, ballots, census, label)
 }
 
