@@ -5,7 +5,7 @@ import ./neighbors {
 import ./poll {
   Poll, all_measurable, leader_is_winner, one_winner, poll_on, poll_without, vote_is_outcome,
 }
-import ./reporting { LabelReport, report_on }
+import ./reporting { LabelReport, is_report, report_on }
 import ./voting {
   Vote, ballots_cast, ballots_of, census_of, count_labels, hold_vote, leaders, leads, take_census,
   voter_count,
@@ -168,12 +168,34 @@ pub fn Classifier.suspects(self) -> List<Suspect<L>> fails InvalidDistance {
 // Says for each label what the others' vote gives its examples. The misses are the suspects, and it
 // takes as long as finding those.
 pub fn Classifier.report(self) -> List<LabelReport<L>> fails InvalidDistance {
+  claim succeeds == (@examples.size == 1 or all_measurable(@examples, @distance))
+  claim if succeeds and @examples.size == 1 { result.is_empty() }
+  claim if succeeds and @examples.size > 1 {
+    any given: List<L> {
+      is_report(result, @examples.map(example => example.label), given) and @are_winners(given)
+    }
+  }
+
   // An only example has no vote, so it's neither right nor wrong.
   if @examples.size == 1 { return [] }
 
   own = @examples.map(example => example.label)
   var given = copy own
-  for suspect in @suspects() { given[suspect.position] = suspect.vote.label }
+  suspects = @suspects()
+  for done, suspect in suspects {
+    invariant given.size == own.size and every position, label in given {
+      if suspects[..done].count(earlier => earlier.position == position) > 0 {
+        @poll_of_others(position).is_winner(label)
+      } else {
+        label == own[position]
+      }
+    }
+
+    prove suspect.position < given.size
+    given[suspect.position] = suspect.vote.label
+  }
+
+  prove @are_winners(given)
   report_on(own, given)
 }
 
@@ -470,6 +492,12 @@ spec fn is_best_on_average(size: Int, trials: [Trial]) -> Bool {
 
 spec fn is_near_best(trial: Trial, trials: [Trial]) -> Bool {
   every other in trials { other.average - trial.average <= 1e-9 }
+}
+
+// The list has the label that the others' vote gives each example.
+spec fn Classifier.are_winners(self, given: [L]) -> Bool {
+  given.size == @examples.size
+    and every position, label in given { @poll_of_others(position).is_winner(label) }
 }
 
 // The poll on a value, with the neighborhood size that was chosen.

@@ -83,3 +83,10 @@ test "the clearest mistake comes first" {
 test "clean clusters have no suspects, and nor does an only example" {
   expect Classifier.new(line(each("rrr....ggg", "b")), gap).suspects().is_empty()
 }
+
+test "the report fails as the suspects do" {
+  // Training refuses this distance, so no caller could make this classifier.
+  classifier = Classifier { ..Classifier.new(line("r..g"), gap), distance: signed_gap }
+  expect classifier.suspects() fails InvalidDistance { from: some(1), to: 0, .. }
+  expect classifier.report() fails InvalidDistance { from: some(1), to: 0, .. }
+}

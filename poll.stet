@@ -115,7 +115,7 @@ pub spec fn Poll.is_winner<L: Equal>(self, label: L) -> Bool {
 
 // This voter's label has the most weight. Of all the voters whose labels have that much, it's the
 // nearest, and then the earliest.
-spec fn Poll.speaks_for_winner<L: Equal>(self, first: Int) -> Bool {
+pub spec fn Poll.speaks_for_winner<L: Equal>(self, first: Int) -> Bool {
   @is_voter(first) and first < @labels.size and every position, other in @labels {
     if @is_voter(position) {
       @margin(@labels[first], other) > 0

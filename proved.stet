@@ -3,13 +3,45 @@ import ./calibration { Calibrated, Confidence, Doubt, Prediction, doubt_in, is_a
 import ./classifier { Classifier, NeighborhoodSize }
 import ./condensing { Condensed, Conflict, is_reported }
 import ./neighbors { Example }
-import ./poll { count_in_any_order, one_winner }
+import ./poll { Poll, count_in_any_order, one_winner }
 
 // A confidence is a share. If 90 were taken for one, its caller would silently get every label.
 pub fn check_confidence(number: F64) -> Confidence? {
   claim (result is not none) == (0.0 <= number <= 1.0)
 
   Confidence.of(number)
+}
+
+// A left-out example has no say in its own vote. Whatever its label is, and however near it is to
+// itself, each label has the same votes and the same divisor, and the same one wins.
+pub proof fn left_out_has_no_say(poll: Poll<Int>, position: Int, label: Int, distance: F64) {
+  require poll.left_out == position,
+    0 <= position < poll.labels.size,
+    poll.labels.size == poll.distances.size
+
+  spec changed = Poll {
+    ..poll,
+    labels: poll.labels.with_item_at(position, label),
+    distances: poll.distances.with_item_at(position, distance),
+  }
+
+  claim every other: Int { changed.is_winner(other) == poll.is_winner(other) }
+
+  prove every at in poll.candidates() {
+    at != position and identical(changed.away(at), poll.away(at))
+  }
+
+  prove every at: Int { changed.is_voter(at) == poll.is_voter(at) }
+  prove every other: Int {
+    changed.votes_for(other) == poll.votes_for(other)
+      and changed.divisor(other) == poll.divisor(other)
+  }
+
+  prove every at in 0..poll.labels.size { at == position or changed.labels[at] == poll.labels[at] }
+  prove every a: Int, b: Int { changed.margin(a, b) == poll.margin(a, b) }
+  prove every first in 0..poll.labels.size {
+    changed.speaks_for_winner(first) == poll.speaks_for_winner(first)
+  }
 }
 
 // Asking for higher confidence never removes a label from the offered set.
@@ -160,35 +192,50 @@ fn look_up(from: Int, to: Int, table: Map<(Int, Int), F64>) -> F64 {
   table.get((from, to)) else 0.0
 }
 
-// The next five make every call with such a table, so all of their claims hold for any distance.
+// The next six make every call with such a table, so all of their claims hold for any distance.
 // Whatever the input, each call returns or fails.
 pub fn train_and_classify(
   examples: [Example<Int, Int>],
   table: Map<(Int, Int), F64>,
   max_size: NeighborhoodSize?,
+  is_balanced: Bool,
   value: Int,
 ) {
   claim never panics
   claim terminates
 
-  _ = Classifier.new(examples, look_up(_, _, table), max_size).classify(value)
+  _ = Classifier.new(examples, look_up(_, _, table), max_size, is_balanced).classify(value)
 }
 
 pub fn train_and_suspect(
   examples: [Example<Int, Int>],
   table: Map<(Int, Int), F64>,
   max_size: NeighborhoodSize?,
+  is_balanced: Bool,
 ) {
   claim never panics
   claim terminates
 
-  _ = Classifier.new(examples, look_up(_, _, table), max_size).suspects()
+  _ = Classifier.new(examples, look_up(_, _, table), max_size, is_balanced).suspects()
+}
+
+pub fn train_and_report(
+  examples: [Example<Int, Int>],
+  table: Map<(Int, Int), F64>,
+  max_size: NeighborhoodSize?,
+  is_balanced: Bool,
+) {
+  claim never panics
+  claim terminates
+
+  _ = Classifier.new(examples, look_up(_, _, table), max_size, is_balanced).report()
 }
 
 pub fn train_and_offer(
   examples: [Example<Int, Int>],
   table: Map<(Int, Int), F64>,
   max_size: NeighborhoodSize?,
+  is_balanced: Bool,
   held_out: [Example<Int, Int>],
   value: Int,
   confidence: Confidence,
@@ -196,7 +243,10 @@ pub fn train_and_offer(
   claim never panics
   claim terminates
 
-  _ = Calibrated.new(Classifier.new(examples, look_up(_, _, table), max_size), held_out)
+  _ = Calibrated.new(
+    Classifier.new(examples, look_up(_, _, table), max_size, is_balanced),
+    held_out,
+  )
     .predict(value)
     .labels(confidence)
 }
