@@ -301,6 +301,16 @@ pub fn Calibrated.predict(self, value: T) -> Prediction<L> fails InvalidDistance
 // out at this confidence, each with the number that it has. They're in order of first appearance,
 // in the classifier's examples and then in the calibration set.
 pub fn Calibrated.always_offered(self, confidence: Confidence) -> List<LabelCount<L>> {
+  claim every listed in result {
+    listed.count == group_in(@doubts_by_label, listed.label).size
+  }
+
+  claim result.all_distinct(listed => listed.label)
+  claim every label: L {
+    result.any(listed => listed.label == label)
+      == (@labels.has(label) and is_too_few(group_in(@doubts_by_label, label).size, confidence))
+  }
+
   @labels
     .map(label => LabelCount { label, count: @own_doubts(label).size })
     .filter(known => F64(known.count) / F64(known.count + 1) < confidence)
@@ -373,6 +383,9 @@ spec fn remoteness_in<L: Equal>(poll: Poll<L>, label: L) -> F64 {
 internal spec fn share_below(doubt: Doubt, true_doubts: [Doubt]) -> F64 {
   F64(true_doubts.count(known => known < doubt)) / F64(true_doubts.size + 1)
 }
+
+// The confidence is above m / (m + 1).
+internal spec fn is_too_few(m: Size, confidence: F64) -> Bool { F64(m) / F64(m + 1) < confidence }
 
 internal spec fn group_in<L: Key>(groups: Map<L, List<Doubt>>, label: L) -> [Doubt] {
   if groups.get(label) is some(group) { group[..] } else { [] }
