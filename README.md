@@ -1,5 +1,5 @@
 # nearvote
-A Stet package that classifies any value by a vote of its nearest labeled examples. You bring a few hundred examples and a distance function. It chooses how many neighbors vote, offers a set of plausible labels at the confidence that you ask for, points out labels that may be mistakes, and can shrink the examples to a smaller store.
+A Stet package that classifies any value by a vote of its nearest labeled examples. You bring a few hundred examples and a distance function. It chooses how many neighbors vote, offers a set of plausible labels at the confidence that you ask for, points out labels that may be mistakes, and can shrink the examples to a smaller store. If one of your labels is rare, see [Rare labels](#rare-labels).
 
 Add it with `stet add PATH/TO/nearvote me/nearvote`, and then:
 
@@ -50,33 +50,87 @@ demo/main.stet is a fuller program, with records for values and a variant for la
 
 | Call | What it gives |
 |-|-|
-| `Classifier.new(examples, distance)` | A classifier. It tries every neighborhood size, or those up to `max_size:`, by leaving out each example in turn. `neighborhood_size` is the best, and `trials` has each one's score. |
+| `Classifier.new(examples, distance)` | A classifier. It tries every neighborhood size, or those up to `max_size:`, by leaving out each example in turn. `neighborhood_size` is the best, and `trials` has each one's score: how many are `correct`, and the `average` over the labels. |
+| `Classifier.new(examples, distance, is_balanced: true)` | A classifier with a balanced vote, whose size goes by the `average`. `classifier.is_balanced` reads the choice back. |
 | `classifier.classify(value)` | A `Vote`: the `label`, its `share()`, and the `supporters` and `dissenters`, nearest first. Each of those has a `position` in your list of examples and a `distance`. |
 | `classifier.suspects()` | The examples that the others outvote, clearest first, each with that vote. |
+| `classifier.report()` | A `LabelReport` for each `label`: its `count` of examples, how many of them the others' vote gets `correct`, and its `misses`, each a `label` and a `count`. Both lists follow the labels' first appearance. The misses are the suspects. With only one example, it's empty. |
 | `Calibrated.new(classifier, held_out)` | A calibrated classifier. |
 | `calibrated.predict(value)` | A `Prediction`: its `vote`, and `labels(confidence)` for any confidence from 0 to 1. The winner always comes first. |
+| `prediction.labels_for_each(confidence)` | The same kind of list, at a confidence that holds for each label separately. |
+| `calibrated.always_offered(confidence)` | Each `label` that has too few calibration examples for `labels_for_each` to rule it out, with the `count` that it has. They're in order of first appearance, in the examples and then the calibration set. |
 | `Condensed.new(examples, distance)` | A smaller store: the `examples` that it kept, their original `positions`, and the `conflicts`. |
 | `Condensed.restore(examples, positions, conflicts, distance)` | The store that those parts came from. It measures no distance. |
 | `store.classify(value)` | A `Vote` by the nearest kept example alone. |
+
+## Rare labels
+The label that matters most, such as a defect, is often rare, and the common ones outvote it. In one trial, with a label that was 8% of 250 examples, the overall score was 94%. But the vote found that label 30% of the time, a confidence of 0.9 offered it 31% of the time, and 63% of its correct examples were called suspects. A report shows the problem, and a balanced vote and a confidence for each label are two cures, which work alone or together.
+
+```stet
+import me/nearvote { Calibrated, Classifier, Example, LabelReport }
+
+fn difference(a: Int, b: Int) -> F64 { (F64(a) - F64(b)).abs() }
+
+fn measured(label: Str, lengths: [Int]) -> List<Example<Int, Text>> {
+  lengths.map(value => Example<Int, Text> { value, label })
+}
+
+fn describe(report: [LabelReport<Text>]) -> Text {
+  report.map(row => "{row.label} {row.correct} of {row.count}").join(", ")
+}
+
+fn main() {
+  parts = measured("ok", [10, 20, 30, 40, 50, 60]) + measured("bad", [54, 67])
+
+  // Six of the eight come out right, but the report shows that no bad part does.
+  plain = Classifier.new(parts, difference)
+  Console.print(describe(plain.report()))  // ok 6 of 6, bad 0 of 2
+  Console.print(plain.classify(58).label)  // ok
+
+  // A balanced vote finds both, and rejects two good parts.
+  balanced = Classifier.new(parts, difference, is_balanced: true)
+  Console.print(describe(balanced.report()))  // ok 4 of 6, bad 2 of 2
+  Console.print(balanced.classify(58).label)  // bad
+
+  // To offer "bad" for 60% of the bad parts, ask for a confidence for each label.
+  calibrated = Calibrated.new(plain, measured("ok", [15, 25, 35]) + measured("bad", [58]))
+  prediction = calibrated.predict(45)
+  Console.print(prediction.labels(0.6).join(" or "))  // ok
+  Console.print(prediction.labels_for_each(0.6).join(" or "))  // ok or bad
+
+  // One calibration example is too few ever to rule it out.
+  for short in calibrated.always_offered(0.6) {
+    Console.print("collect more than {short.count} {short.label}")  // collect more than 1 bad
+  }
+}
+```
+
+- **The report** costs as much time as `suspects`. Read it before you remove a rare label's suspects, since most of them may be right. Each trial's `average` shows the problem too. It's the fraction of each label's examples that come out right, averaged over the labels.
+- **A balanced vote** has the same voters, but a label's weight is its votes divided by its number of examples, and the heaviest wins. An example that's left out isn't counted. The size is the smallest whose average is within 1e-9 of the best. Classifying, trials, suspects, the report and a prediction's winner all use this vote. A vote's `share()`, the order of the suspects and how doubtful a label is still count each voter once, so a winner may have a small share.
+- **Balancing costs the common labels.** In that trial, it found the rare label 80% of the time, but the overall score fell to 85%. It also magnifies mistakes: one misspelled label with a single example won 11% of all values. So look through the report for tiny counts first. Its calls take up to about twice as long with a trivial distance, and measure no more distances.
+- **A confidence for each label** weighs a label against just its own m calibration examples, so each label is offered for at least that share of its own values. The winner comes first, and the rest follow from the least doubtful, though one may be skipped while a later one is offered.
+- **That costs longer lists, and more calibration examples.** A rare label is offered for more of the other labels' values too. A confidence above m / (m + 1) always offers a label, even when m is 0, so 0.9 needs at least 9 of every label, and 0.99 needs 99. `always_offered` says which to collect more of. A label that only the calibration set has is never ruled out at a confidence above 0, listed or not, so give the classifier some examples of it.
 
 ## Using it well
 - **The distance** is a named function, and may have stored arguments, as in `weighted(_, _, weights)`. It gets the value that's being classified first, and needn't be symmetric. It may be infinite. A negative number or a NaN fails with `InvalidDistance`, so use `max(d, 0.0)` if rounding can take yours below zero.
 - **Only zero is zero.** Rounding often leaves a cosine distance about 1e-16 to either side of it, and then duplicates aren't seen as duplicates, and condensing can fail with `ApartFromItself`. So have a cosine distance return 0 for anything below about 1e-12.
 - **A duplicate is another example,** and votes when its twin is left out. Rows that were copied by accident inflate the scores in `trials` and hide suspects, so remove them first.
 - **Keeping the calibration set apart** from the classifier's examples is your job, since the package can't tell a reused example from a duplicate. One that's reused votes for its own copy, and too few labels are offered: with a neighborhood of 1, asking for 90% got 57%.
-- **A confidence of 0.9** means that the true label is offered for at least 90% of values, on average, and not for each value or each label. That holds if the calibration set is a fair sample of the values to come, so shuffle your data before you split it, and don't remove the hard cases. With n calibration examples, a confidence above n / (n + 1) gets every label: 0.9 needs at least 9, and 0.99 needs 99. A label that's in neither set is never offered, so the rate is lower if new labels keep turning up.
+- **A confidence of 0.9** means that the true label is offered for at least 90% of values, on average, and not for each value or, unless you call `labels_for_each`, each label. That holds if the calibration set is a fair sample of the values to come, so shuffle your data before you split it, and don't remove the hard cases. With n calibration examples, a confidence above n / (n + 1) gets every label: 0.9 needs at least 9, and 0.99 needs 99. A label that's in neither set is never offered, so the rate is lower if new labels keep turning up.
 - **A conflict** is an example that the store gives another label. Examples at zero distance from each other form a group of duplicates, and the store gives the whole group the label that most of them have. A tie goes to the tied label that appears first in the group. The members with any other label are the `conflicts`, in the examples' order, and each one's `other` is the group's earliest member with the winning label.
 - **Some distances make no such groups,** being zero one way only, or in a chain, or above zero from an example to itself. This rule covers them, and comes to the majority wherever there is a group. The examples take turns, from the one that's at zero from the most examples of its own label, and then the earliest. One is set aside if it's at zero from one with another label that has had its turn and stayed. Each example then gets the label of the nearest that stayed, or the earliest of those that are equally near. An example that loses its label this way is a conflict if that one is at zero distance. If it's farther, condensing fails with `ApartFromItself`, which can only happen to an example that's above zero from itself.
 - **Condensing** keeps the single nearest neighbor's answers for the original examples, and not those of the classifier's larger vote. That includes wrong labels, so remove real mistakes first. For a new value, the store's answer may differ from the full list's.
 - **To save a store,** write out its `examples`, `positions` and `conflicts` in any format that keeps their order, and give them to `Condensed.restore` with the same distance, as above. With no examples, that fails with `NoExamples`. Otherwise it fails with `InvalidPositions` if the positions aren't one for each example (`:wrong_count`) or don't strictly rise (`:not_rising`). Read each position as a `Size`, or through `Size.of`, so that a negative one is refused too. Restoring doesn't check the conflicts, and can't tell whether the distance is the same.
-- **Cost.** Training, `suspects` and condensing each measure every pair of examples, and condensing holds those distances while it works. Classifying measures the distance to each example once, and `predict` also looks through the examples once for each label. On short words under edit distance, making every call once takes a fraction of a second with 500 examples, and about 8 seconds and 300 MB with 5,000.
+- **Cost.** Training, `suspects`, `report` and condensing each measure every pair of examples, and condensing holds those distances while it works. Classifying measures the distance to each example once, and `predict` also looks through the examples once for each label. On short words under edit distance, making every call once takes a fraction of a second with 500 examples, and about 8 seconds and 300 MB with 5,000.
 
 ## What's proved
-These are proved for Int values and labels, with any number of examples and labels, and with any table of distances, even a lopsided one. poll.stet defines a vote without the package's code, and proved.stet has the rules that span several calls.
-- **Votes.** In the vote that `classify` or `predict` returns, or that comes with a suspect, an example votes exactly if fewer than `neighborhood_size` others are strictly nearer. Each voter is listed once, on its own side, nearest first and at its true distance. No label has more votes than the winner, and a tie goes to the nearest voter, and then the earliest.
-- **Evaluation.** An example never votes for itself. Each score in `trials` is the number of examples that get their own label from the others, and the chosen size is the smallest with the best score. The suspects are exactly the examples that the others outvote, each listed once.
-- **The offered labels.** A label is more doubtful the smaller its share of the vote, and then the farther its nearest example is beyond the nearest of any label. The winner comes first. Any other label from either set is offered exactly if the calibration examples that were less doubtful, divided by n + 1, come to less than the confidence. Those follow from the least doubtful, with none repeated. Asking for higher confidence never removes a label.
-- **Coverage.** Take any pool of labeled values, and predict each one with all the others as the calibration set. The share whose true label is offered is at least the confidence, up to a float's rounding, where a label that was in neither set doesn't count as a miss. That gives the promised rate on new values only if you've seen every label, and your calibration set is a fair sample that the classifier wasn't trained on. The package can't check either.
+These are proved for Int values and labels, with any number of examples and labels, balanced or not, and with any table of distances, even a lopsided one. poll.stet defines a vote without the package's code, and proved.stet has the rules that span several calls.
+- **Votes.** In the vote that `classify` or `predict` returns, or that comes with a suspect, an example votes exactly if fewer than `neighborhood_size` others are strictly nearer. Each voter is listed once, on its own side, nearest first and at its true distance. No label has more votes than the winner, or in a balanced vote more weight, and a tie goes to the nearest voter, and then the earliest.
+- **Evaluation.** An example has no say in its own vote, as a voter or in a weight. Each trial's `correct` is the number of examples that get their own label from the others. Its `average` is from 0 to 1, and is those examples' part of the whole if each label is worth the same, split evenly among its examples, up to rounding. The chosen size is the smallest with the most correct, or if balanced, the smallest within 1e-9 of the best average. The suspects are exactly the examples that the others outvote, each listed once.
+- **The report.** It has one row for each label, with the true counts of what the others' vote gives its examples. A row's misses are the other labels that any of them gets, in the rows' order.
+- **The offered labels.** A label is more doubtful the smaller its share of the vote, and then the farther its nearest example is beyond the nearest of any label. The winner comes first. Any other label from either set is offered exactly if the calibration examples that were less doubtful, divided by n + 1, come to less than the confidence. Those follow from the least doubtful, with none repeated. Asking for higher confidence, of either kind, never removes a label.
+- **A confidence for each label.** The same holds of `labels_for_each`, with the label's own m calibration examples in place of all n. `always_offered` lists exactly the labels for which the confidence is above m / (m + 1), each once and with its m, and each is offered for every value.
+- **Coverage.** Take any pool of labeled values, and predict each one with all the others as the calibration set. The share whose true label is offered is at least the confidence, up to a float's rounding, where a label that was in neither set doesn't count as a miss. With `labels_for_each`, that holds among the values of each label. That gives the promised rate on new values only if you've seen every label, and your calibration set is a fair sample that the classifier wasn't trained on. The package can't check either.
 - **Condensing.** A store gives an original example its own label exactly when it doesn't report a conflict for it. Each conflict is between different labels at zero distance. The kept examples are in their original order, and `store.classify` reports the nearest of them, with its original position and true distance.
 - **Duplicates.** Where an example is at zero from itself, and each example at zero from it is at zero from just the same ones, they're a group. No label has more of its members than the one that the store gives them, and a tie goes to the label that appears first. A conflict in a group names the earliest member with that label.
 - **Restoring.** `Condensed.restore` keeps its parts as given. It succeeds exactly if there are examples and the positions are one for each and strictly rise, whatever the conflicts and the distance are. The parts of a store from `Condensed.new`, with the same distance, make an identical store, which has the same answer or failure for every value. Your file format isn't covered.
@@ -89,6 +143,8 @@ Each distance is checked as it's measured. A confidence outside 0 to 1, or a `ma
 
 ## What's only tested
 - `Vote.share()`, and the order of the suspects.
+- The order of the report's rows, and of `always_offered`.
+- That rounding leaves an average within 1e-14 of the exact one, and a perfect one at exactly 1.
 - That a label's votes count before its remoteness, when doubts are compared, and the order of labels that are equally doubtful.
 - That a label that's far from everything is ruled out, given enough calibration examples.
 - The order of the conflicts, and that none is listed twice.
@@ -97,4 +153,4 @@ Each distance is checked as it's measured. A confidence outside 0 to 1, or a `ma
 - That `ApartFromItself` comes only when an example would lose its label, which kind of `InvalidPositions` you get, and the positions and the numbers in a failure.
 - Which examples condensing keeps, and that it makes the store smaller.
 
-tests/model.tests compares the package with a slow, plain model. It generates short lists with many ties and duplicates, up to a dozen labels, and lopsided and infinite distances. For condensing, it generates whole tables of distances too. It also has fixed lists of 250 examples, one with a neighborhood of over 50 and one with forty labels. tests/restoring.tests takes stores through JSON and back. test/large.stet runs 1,500 words under edit distance, and test/importer.sh releases and runs the example above in a project of its own, both as it is and with a distance that can overflow.
+tests/model.tests compares the package with a slow, plain model. It generates short lists with many ties and duplicates, up to a dozen labels, and lopsided and infinite distances. For condensing, it generates whole tables of distances too. It also has fixed lists of 250 examples, one with a neighborhood of over 50 and one with forty labels. Its tests of votes run both balanced and not. tests/rare_labels.tests has worked cases for rare labels. tests/restoring.tests takes stores through JSON and back. test/large.stet runs 1,500 words under edit distance, and then makes one word rare. test/importer.sh releases and runs each example above in a project of its own, both as it is and with a distance that can overflow.
