@@ -153,4 +153,4 @@ Each distance is checked as it's measured. A confidence outside 0 to 1, or a `ma
 - That `ApartFromItself` comes only when an example would lose its label, which kind of `InvalidPositions` you get, and the positions and the numbers in a failure.
 - Which examples condensing keeps, and that it makes the store smaller.
 
-tests/model.tests compares the package with a slow, plain model. It generates short lists with many ties and duplicates, up to a dozen labels, and lopsided and infinite distances. For condensing, it generates whole tables of distances too. It also has fixed lists of 250 examples, one with a neighborhood of over 50 and one with forty labels. Its tests of votes run both balanced and not. tests/rare_labels.tests has worked cases for rare labels. tests/restoring.tests takes stores through JSON and back. test/large.stet runs 1,500 words under edit distance, and then makes one word rare. test/importer.sh releases and runs each example above in a project of its own, both as it is and with a distance that can overflow.
+tests/model.tests compares the package with a slow, plain model. It generates short lists with many ties and duplicates, up to a dozen labels, and lopsided and infinite distances. For condensing, it generates whole tables of distances too. It also has fixed lists of 250 examples, one with a neighborhood of over 50 and one with forty labels. Its tests of votes run both balanced and not. tests/rare_labels.tests has worked cases for rare labels. tests/restoring.tests takes stores through JSON and back. test/large.stet runs 1,500 words under edit distance, and then makes one word rare. test/importer.sh releases and runs each example above in a project of its own, both as it is and with a distance that can overflow. slow/claiming_importer.sh, which is run by hand, releases a program that claims that its calls never panic.

@@ -7,8 +7,8 @@ import ./poll {
 }
 import ./reporting { LabelReport, is_report, report_on }
 import ./voting {
-  Vote, ballots_cast, ballots_of, census_of, count_labels, hold_vote, leaders, leads, take_census,
-  voter_count,
+  Vote, ballots_cast, ballots_of, census_of, count_labels, hold_vote, leaders, leads, one_leader,
+  take_census, voter_count,
 }
 
 pub type NeighborhoodSize = Size where it >= 1
@@ -180,19 +180,14 @@ pub fn Classifier.report(self) -> List<LabelReport<L>> fails InvalidDistance {
   if @examples.size == 1 { return [] }
 
   own = @examples.map(example => example.label)
-  var given = copy own
   suspects = @suspects()
-  for done, suspect in suspects {
-    invariant given.size == own.size and every position, label in given {
-      if suspects[..done].count(earlier => earlier.position == position) > 0 {
-        @poll_of_others(position).is_winner(label)
-      } else {
-        label == own[position]
-      }
-    }
+  var given = List<L>()
+  for position, label in own {
+    invariant given.size == position
+      and every done, answer in given { @poll_of_others(done).is_winner(answer) }
 
-    prove suspect.position < given.size
-    given[suspect.position] = suspect.vote.label
+    proof count_range(suspects, suspect => suspect.position == position)
+    given.push(suspects.first_where(suspect => suspect.position == position)?.vote.label else label)
   }
 
   prove @are_winners(given)
@@ -349,7 +344,6 @@ fn score_example<T, L: Owned + Copy + Key>(
   proved require 0 <= credit <= label_credit
   proved require every tally in tallies { 0 <= tally.credit <= position * label_credit }
 
-  claim never panics
   claim tallies.size == (old tallies).size and every at, tally in tallies {
     tally.correct
       == (old tallies)[at].correct + Int(
@@ -367,10 +361,25 @@ fn score_example<T, L: Owned + Copy + Key>(
         + if tally.correct > (old tallies)[at].correct { credit } else { 0 }
   }
 
+  spec census = census_of(others, examples, is_balanced)
   winners = leaders(ballots_of(others, examples), take_census(others, examples, is_balanced))
   var voters: Size = 0
   for done, edit tally in tallies {
     invariant voters == if done == 0 { 0 } else { voter_count(others, done) }
+
+    // An importer's `claim never panics` proves this loop again, and needs it spelled out.
+    invariant tallies.size == (old tallies).size
+      and every at in done..tallies.size { tallies[at] == (old tallies)[at] }
+
+    // This is the part that's done.
+    invariant every at in 0..done {
+      tallies[at].correct
+          == (old tallies)[at].correct
+            + Int(leads(examples[position].label, ballots_cast(others, at + 1, examples), census))
+        and tallies[at].credit
+          == (old tallies)[at].credit
+            + if tallies[at].correct > (old tallies)[at].correct { credit } else { 0 }
+    }
 
     // Sizes that end within one run of ties have the same voters, so the run is only read once.
     if voters <= done { voters = voter_count(others, done + 1) }
@@ -379,6 +388,20 @@ fn score_example<T, L: Owned + Copy + Key>(
       ballots_of(others, examples)[..voters],
       ballots_cast(others, done + 1, examples),
     )
+
+    // The winner leads these ballots.
+    prove leads(winners[voters - 1], ballots_cast(others, done + 1, examples), census)
+
+    // Only one label does.
+    proof one_leader(
+      winners[voters - 1],
+      examples[position].label,
+      ballots_cast(others, done + 1, examples),
+      census,
+    )
+
+    // The totals have room for one more example.
+    prove tally.correct <= position and 0 <= tally.credit <= position * label_credit
     if winners[voters - 1] == examples[position].label {
       tally.correct += 1
       tally.credit += credit

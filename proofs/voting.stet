@@ -88,3 +88,9 @@ proof fn lead_passes<L: Exact + Equal>(first: Int, own: Int, ballots: [L], done:
     margins_chain(ballots[done], ballots[first], other, cast, census)
   }
 }
+
+pub proof fn one_leader<L: Exact + Equal>(a: L, b: L, ballots: [L], census: [L]) {
+  require leads(a, ballots, census)
+
+  claim leads(b, ballots, census) == (a == b)
+}
