@@ -186,11 +186,9 @@ pub fn Classifier.report(self) -> List<LabelReport<L>> fails InvalidDistance {
     invariant given.size == position
       and every done, answer in given { @poll_of_others(done).is_winner(answer) }
 
-    proof count_range(suspects, suspect => suspect.position == position)
     given.push(suspects.first_where(suspect => suspect.position == position)?.vote.label else label)
   }
 
-  prove @are_winners(given)
   report_on(own, given)
 }
 
@@ -245,11 +243,6 @@ fn Classifier.try_sizes(self, max_size: Size, credits: [i128]) -> List<Tally> {
     invariant every at, tally in tallies {
       tally.credit == credit_earned(at + 1, position, @examples, @distance, @is_balanced)
         and 0 <= tally.credit <= credits[..position].sum()
-    }
-
-    invariant credits[..position].sum() <= position * label_credit
-    invariant every done in 0..position {
-      poll_without(done, @examples, @distance, 1, false).is_measurable()
     }
 
     others = rank_others(position, @examples, @distance)

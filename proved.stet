@@ -40,7 +40,6 @@ pub proof fn left_out_has_no_say(poll: Poll<Int>, position: Int, label: Int, dis
       and changed.divisor(other) == poll.divisor(other)
   }
 
-  prove every at in 0..poll.labels.size { at == position or changed.labels[at] == poll.labels[at] }
   prove every a: Int, b: Int { changed.margin(a, b) == poll.margin(a, b) }
   prove every first in 0..poll.labels.size {
     changed.speaks_for_winner(first) == poll.speaks_for_winner(first)
@@ -337,10 +336,8 @@ proof fn own_doubts_without(
   before = pool[..position].filter(example => example.label == label)
   after = pool[position + 1..].filter(example => example.label == label)
   prove pool == pool[..position] + [pool[position]] + pool[position + 1..]
-  prove pool.without(position) == pool[..position] + pool[position + 1..]
   prove pool.filter(example => example.label == label) == before + [pool[position]] + after
   prove pool.without(position).filter(example => example.label == label) == before + after
-  prove before.size == place
 }
 
 // The labels that are listed are those with too few calibration examples, and each really is

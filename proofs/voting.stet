@@ -7,10 +7,6 @@ proof fn fractions_chain(a: Int, b: Int, c: Int, x: Int, y: Int, z: Int) {
 
   claim a * z >= c * x
   claim if a * y > b * x or b * z > c * y { a * z > c * x }
-
-  scaling_keeps_order(a * y, b * x, z)
-  scaling_keeps_order(b * z, c * y, x)
-  scaling_keeps_order(a * z, c * x, y)
 }
 
 proof fn margins_chain<L: Exact + Equal>(a: L, b: L, c: L, ballots: [L], census: [L]) {
@@ -43,20 +39,6 @@ proof fn margins_chain<L: Exact + Equal>(a: L, b: L, c: L, ballots: [L], census:
   }
 }
 
-proof fn margin_holds<L: Exact + Equal>(a: L, b: L, ballots: [L], done: Int, census: [L]) {
-  require 0 <= done < ballots.size
-
-  claim if b != ballots[done] {
-    margin(a, b, ballots[..done + 1], census) >= margin(a, b, ballots[..done], census)
-  }
-
-  scaling_keeps_order(
-    ballots[..done].count_of(a),
-    ballots[..done + 1].count_of(a),
-    divisor(b, census),
-  )
-}
-
 // The ballot at `done` is for a label whose first is at `own`, and `first` is the leader's.
 proof fn lead_passes<L: Exact + Equal>(first: Int, own: Int, ballots: [L], done: Int, census: [L]) {
   require 0 <= own <= done < ballots.size, leads_from(first, ballots[..done], census)
@@ -66,18 +48,6 @@ proof fn lead_passes<L: Exact + Equal>(first: Int, own: Int, ballots: [L], done:
   spec ahead = margin(ballots[done], ballots[first], cast, census)
   claim if ahead > 0 or (ahead == 0 and own <= first) { leads_from(own, cast, census) }
   claim if ahead < 0 or (ahead == 0 and first <= own) { leads_from(first, cast, census) }
-
-  prove margin(ballots[done], ballots[done], cast, census) == 0
-  prove margin(ballots[first], ballots[done], cast, census) == -ahead
-  prove every at, other in cast {
-    if other != ballots[done] {
-      margin(ballots[first], other, cast, census) > 0
-        or (margin(ballots[first], other, cast, census) == 0 and first <= at)
-    }
-  } by {
-    margin_holds(ballots[first], other, ballots, done, census)
-    prove if at < done { ballots[..done][at] == other }
-  }
 
   prove every at, other in cast {
     if ahead > 0 or (ahead == 0 and own <= first) {
