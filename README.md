@@ -121,7 +121,7 @@ fn main() {
 - **Some distances make no such groups,** being zero one way only, or in a chain, or above zero from an example to itself. This rule covers them, and comes to the majority wherever there is a group. The examples take turns, from the one that's at zero from the most examples of its own label, and then the earliest. One is set aside if it's at zero from one with another label that has had its turn and stayed. Each example then gets the label of the nearest that stayed, or the earliest of those that are equally near. An example that loses its label this way is a conflict if that one is at zero distance. If it's farther, condensing fails with `ApartFromItself`, which can only happen to an example that's above zero from itself.
 - **Condensing** keeps the single nearest neighbor's answers for the original examples, and not those of the classifier's larger vote. That includes wrong labels, so remove real mistakes first. For a new value, the store's answer may differ from the full list's.
 - **To save a store,** write out its `examples`, `positions` and `conflicts` in any format that keeps their order, and give them to `Condensed.restore` with the same distance, as above. With no examples, that fails with `NoExamples`. Otherwise it fails with `InvalidPositions` if the positions aren't one for each example (`:wrong_count`) or don't strictly rise (`:not_rising`). Read each position as a `Size`, or through `Size.of`, so that a negative one is refused too. Restoring doesn't check the conflicts, and can't tell whether the distance is the same.
-- **Cost.** Training, `suspects`, `report` and condensing each measure every pair of examples, and condensing holds those distances while it works. Classifying measures the distance to each example once, and `predict` also looks through the examples once for each label. On short words under edit distance, making every call once takes a fraction of a second with 500 examples, and about 8 seconds and 300 MB with 5,000.
+- **Cost.** Training, `suspects`, `report` and condensing each measure every pair of examples, and condensing holds those distances while it works. Classifying measures the distance to each example once, and `predict` also looks through the examples once for each label. On short words under edit distance, making every call but `report` once takes a fraction of a second with 500 examples, and about 8 seconds and 300 MB with 5,000.
 
 ## What's proved
 These are proved for Int values and labels, with any number of examples and labels, balanced or not, and with any table of distances, even a lopsided one. poll.stet defines a vote without the package's code, and proved.stet has the rules that span several calls.
