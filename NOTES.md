@@ -9,12 +9,14 @@ None.
 3. The neighborhood size is one that gets the most left-out examples right. For a balanced classifier, its average is within 1e-9 of the best.
 4. Asking for higher confidence, of either kind, never removes a label from the offered set.
 5. For values like the calibration set's, the true label is offered at least as often as I asked for, apart from labels that are in neither set.
-6. A condensed store gives every original example its own label, except for the conflicts that it reports, and those are all at zero distance.
+6. A condensed store gives every original example its own label, except for the conflicts that it reports, and those are all at zero distance. That goes for a store with a limit too, so none of them is too far.
 7. A distance that's negative or not a number gets me a failure, and never a wrong answer.
 8. A restored store answers every value exactly as the saved one did.
 9. Among duplicates, no label has more examples than the one that the store gives them.
 10. When I ask for a confidence for each label, every label in either set is offered that often or more, for its own values that are like the calibration set's.
 11. The report's misses are exactly the suspects.
+12. A store never gives me a label from an example that's farther than its limit.
+13. A value is only called too far if no kept example is within the limit.
 
 ## Other rules that a user would notice
 - Each voter has one vote, however near it is. A balanced vote divides each label's votes by its number of examples, and equal fractions tie.
@@ -30,8 +32,12 @@ None.
 - A label that only the calibration set has can be offered, and counts as the most doubtful. An empty calibration set gets every label at any confidence above 0.
 - A confidence for each label weighs a label against its own m calibration examples, so one above m / (m + 1) always offers it. A label that only the calibration set has is offered at any such confidence above 0, but is only listed as always offered above m / (m + 1).
 - If calibrating fails with `InvalidDistance`, its `from` is a position in the calibration set, and its `to` is one in the classifier's examples.
-- A confidence outside 0 to 1, or a `max_size` below 1, is the caller's mistake, and panics. `Confidence.of(x)` checks one from outside.
+- A confidence outside 0 to 1, a `max_size` below 1, or a limit that's negative or a NaN, is the caller's mistake, and panics. `Confidence.of(x)` and `Limit.of(x)` check one from outside.
 - In a condensed store, the earlier of two equally near examples decides. The store isn't always the smallest possible.
+- A value that's exactly at a store's limit is within it. One that's beyond it fails with `TooFar`, unless any of its distances is invalid.
+- A store with a limit also keeps the examples that it takes to have every original one within the limit, so it may be larger than one without.
+- An infinite limit keeps the same examples and gives the same answers as no limit, but reads back as infinite.
 - A duplicate that's outvoted is never kept in the store.
-- If a distance puts an example above zero from itself, and that costs the example its label, condensing fails with `ApartFromItself`. That includes one whose label rested on a duplicate that's outvoted. But if the example that decides is at zero distance, it's reported as a conflict.
+- If a distance puts an example above zero from itself, and that costs the example its label, condensing fails with `ApartFromItself`. That includes one whose label rested on a duplicate that's outvoted. But if the example that decides is at zero distance, it's reported as a conflict. With a limit, condensing also fails that way if such an example is beyond the limit from every example that could be kept.
 - Restoring reports only the first thing that's wrong: no examples, then the number of positions, then the first position that doesn't rise.
+- Restoring takes the limit as it's given. With a smaller one than the store was condensed with, an original example may be too far.
