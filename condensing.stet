@@ -10,6 +10,20 @@ import ./neighbors { Distance, Example, InvalidDistance, Neighbor, NoExamples, m
 import ./poll { all_measurable }
 import ./voting { Vote }
 
+// How far a value may be from a store's nearest example, and still get its label. An infinite limit
+// turns nothing away.
+pub type Limit = F64 where it >= 0.0
+
+// The value is beyond the store's limit from every example that was kept. The nearest of them is at
+// `position` in the original list.
+pub data TooFar { position: Size, distance: Distance }
+
+TooFar is Shown {
+  fn text(self) -> Text {
+    "the value is too far: the distance to example {@position}, the nearest, is {@distance}"
+  }
+}
+
 // The example at `position` is at zero distance from the one at `other`, and is given that one's
 // label in place of its own. Among duplicates, `other` is the earliest with the winning label.
 pub data Conflict { position: Size, other: Size }
@@ -46,6 +60,7 @@ pub type Condensed<T: Owned + Copy, L: Owned + Copy + Key> {
   pub readonly examples: List<Example<T, L>>,
   pub readonly positions: List<Size>,
   pub readonly conflicts: List<Conflict>,
+  pub readonly limit: Limit?,
   distance: fn(T, T) -> F64,
 }
   claim @positions.size == @examples.size > 0
@@ -149,7 +164,7 @@ pub fn Condensed.new(examples: [Example<T, L>], take distance: fn(T, T) -> F64) 
   is_kept = choose(rows, labels, deciders)
   positions = positions_of(is_kept)
   kept = positions.map(position => examples[position])
-  store = Condensed { examples: kept, positions, conflicts, distance }
+  store = Condensed { examples: kept, positions, conflicts, limit: none, distance }
 
   // The store gives each example its decider's label.
   prove every position, example in examples {
@@ -166,12 +181,14 @@ pub fn Condensed.new(examples: [Example<T, L>], take distance: fn(T, T) -> F64) 
 }
 
 // Makes a store again from the parts of one that was saved, and measures no distance. With the same
-// distance, it answers as that one did. The conflicts aren't checked, since no answer uses them.
+// distance and limit, it answers as that one did. The conflicts aren't checked, since no answer
+// uses them.
 pub fn Condensed.restore(
   take examples: List<Example<T, L>>,
   take positions: List<Size>,
   take conflicts: List<Conflict>,
   take distance: fn(T, T) -> F64,
+  limit: Limit? = none,
 ) -> Condensed<T, L> fails NoExamples | InvalidPositions {
   claim (fails NoExamples) == (old examples).is_empty()
   claim succeeds
@@ -181,6 +198,7 @@ pub fn Condensed.restore(
     identical(result.examples, old examples)
       and identical(result.positions, old positions)
       and identical(result.conflicts, old conflicts)
+      and identical(result.limit, limit)
       and identical(result.distance, old distance)
   }
 
@@ -193,13 +211,31 @@ pub fn Condensed.restore(
     if positions[at] <= positions[at - 1] { fail InvalidPositions.not_rising(at) }
   }
 
-  Condensed { examples, positions, conflicts, distance }
+  Condensed { examples, positions, conflicts, limit, distance }
 }
 
 // Returns the label of the nearest example that was kept, which is the vote's only supporter. Its
-// position is in the original list.
-pub fn Condensed.classify(self, value: T) -> Vote<L> fails InvalidDistance {
-  claim succeeds == every example in @examples { @apart(value, example.value) >= 0.0 }
+// position is in the original list. If it's farther than the limit, the value gets no label.
+pub fn Condensed.classify(self, value: T) -> Vote<L> fails InvalidDistance | TooFar {
+  spec is_measurable = every example in @examples { @apart(value, example.value) >= 0.0 }
+  claim (fails InvalidDistance) == not is_measurable
+
+  // A label never comes from beyond the limit, and a value is only too far if nothing is within it.
+  claim if succeeds {
+    every supporter in result.supporters { is_within(supporter.distance, @limit) }
+  }
+
+  claim (fails TooFar)
+    == (is_measurable
+      and every example in @examples { not is_within(@apart(value, example.value), @limit) })
+  claim if fails TooFar(far) {
+    any at in 0..@examples.size {
+      @is_nearest(at, value)
+        and far.position == @positions[at]
+        and far.distance == @apart(value, @examples[at].value)
+    }
+  }
+
   claim if succeeds {
     any at in 0..@examples.size {
       @is_nearest(at, value)
@@ -217,6 +253,10 @@ pub fn Condensed.classify(self, value: T) -> Vote<L> fails InvalidDistance {
 
   at = nearest(distances)
   prove @is_nearest(at, value)
+  if @limit is some(limit) and distances[at] > limit {
+    fail TooFar { position: @positions[at], distance: distances[at] }
+  }
+
   Vote {
     label: @examples[at].label,
     supporters: [Neighbor { position: @positions[at], distance: distances[at] }],
@@ -442,6 +482,10 @@ pub spec fn Condensed.is_nearest(self, at: Int, value: T) -> Bool {
   0 <= at < @examples.size and every other, example in @examples {
     comes_first(@apart(value, @examples[at].value), at, @apart(value, example.value), other)
   }
+}
+
+pub spec fn is_within(distance: F64, limit: Limit?) -> Bool {
+  if limit is some(most) { distance <= most } else { true }
 }
 
 spec fn comes_first(distance: F64, position: Int, other_distance: F64, other: Int) -> Bool {

@@ -27,8 +27,10 @@ pub type Prediction<L: Owned + Copy> = calibration.Prediction<L>
 
 pub type Condensed<T: Owned + Copy, L: Owned + Copy + Key> = condensing.Condensed<T, L>
 pub type Conflict = condensing.Conflict
+pub type Limit = condensing.Limit
 
 pub type NoExamples = neighbors.NoExamples
 pub type InvalidDistance = neighbors.InvalidDistance
 pub type ApartFromItself = condensing.ApartFromItself
 pub type InvalidPositions = condensing.InvalidPositions
+pub type TooFar = condensing.TooFar

@@ -18,3 +18,12 @@ test "a neighborhood has at least one neighbor, and no upper limit" {
   size = each(1, 1_000_000)
   expect NeighborhoodSize.of(size) == size
 }
+
+test "a limit is zero or more, and may be infinite" {
+  limit = each(0.0, 1e-300, 15.0, F64.infinity())
+  expect Limit.of(limit) == limit
+}
+
+test "a limit that's negative or not a number is refused" {
+  expect Limit.of(each(-1.0, -1e-300, -F64.infinity(), 0.0 / 0.0)) is none
+}

@@ -59,6 +59,7 @@ fn forbidden(_a: Int, _b: Int) -> F64 { panic("no distance should be measured") 
 
 test "restoring measures no distance" {
   expect Condensed.restore(five_fruits(), [0, 2, 3, 5, 6], [], forbidden) succeeds
+  expect Condensed.restore(five_fruits(), [0, 2, 3, 5, 6], [], forbidden, limit: 15.0) succeeds
 }
 
 fn three_limes() -> List<Example<Int, Fruit>> { weighed(:lime, [55, 60, 64]) }
@@ -131,7 +132,7 @@ test "a store that's been through a file answers and fails as it did" (drawn: Dr
   restored = Condensed.restore(saved.examples, saved.positions, saved.conflicts, bad_from_100)
   expect restored.conflicts == store.conflicts
   for value in -1..=100 {
-    vote = store.classify(value) catch failure {
+    vote = store.classify(value) catch InvalidDistance(failure) {
       expect restored.classify(value) fails InvalidDistance(e) and e == failure
       continue
     }
