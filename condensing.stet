@@ -3,6 +3,7 @@
 // This is Hart's condensed nearest neighbor rule, with one change. Duplicates that are outvoted are
 // set aside first, and an example's decider is the nearest of those that stay. Where the store gets
 // an example wrong, Hart adds that example, and this adds its decider, so conflicts can't bloat it.
+// An example that would be beyond the store's limit counts as one that it gets wrong.
 
 part proofs/condensing
 
@@ -29,7 +30,8 @@ TooFar is Shown {
 pub data Conflict { position: Size, other: Size }
 
 // The distance function puts this example at some distance from itself, and one with another label
-// at least as near. So it can't be given its own label, and yet it isn't a conflict.
+// at least as near, or none within the limit. So it can't be given its own label, and yet it isn't
+// a conflict.
 pub data ApartFromItself { position: Size }
 
 ApartFromItself is Shown {
@@ -67,9 +69,13 @@ pub type Condensed<T: Owned + Copy, L: Owned + Copy + Key> {
   claim @positions.strictly_sorted((a, b) => a < b)
 
 // Picks the examples to keep. They're few if the labels form clusters, though not always the fewest
-// possible. While it works, it holds the distance between every two examples, at 8 bytes each.
-pub fn Condensed.new(examples: [Example<T, L>], take distance: fn(T, T) -> F64) -> Condensed<T, L>
-    fails NoExamples | InvalidDistance | ApartFromItself {
+// possible. With a limit, it keeps enough that none of the examples is too far. While it works, it
+// holds the distance between every two examples, at 8 bytes each.
+pub fn Condensed.new(
+  examples: [Example<T, L>],
+  take distance: fn(T, T) -> F64,
+  limit: Limit? = none,
+) -> Condensed<T, L> fails NoExamples | InvalidDistance | ApartFromItself {
   claim (fails NoExamples) == examples.is_empty()
   claim (fails InvalidDistance) == not all_measurable(examples, old distance)
   claim if fails ApartFromItself(_) {
@@ -80,9 +86,21 @@ pub fn Condensed.new(examples: [Example<T, L>], take distance: fn(T, T) -> F64) 
     identical(result.distance, old distance) and result.positions.strictly_sorted((a, b) => a < b)
   }
 
+  claim if succeeds { identical(result.limit, limit) }
   claim if succeeds {
     every at, position in result.positions {
       position < examples.size and identical(result.examples[at], examples[position])
+    }
+  }
+
+  // No example is too far from the store.
+  claim if succeeds {
+    every example in examples {
+      every at, kept in result.examples {
+        if result.is_nearest(at, example.value) {
+          is_within(result.apart(example.value, kept.value), limit)
+        }
+      }
     }
   }
 
@@ -160,21 +178,31 @@ pub fn Condensed.new(examples: [Example<T, L>], take distance: fn(T, T) -> F64) 
     decider_speaks_for_group(position, deciders[position], stays, rows, labels, examples, distance)
   }
 
-  conflicts = find_conflicts(rows, labels, deciders)
-  is_kept = choose(rows, labels, deciders)
+  reach = limit else F64.infinity()
+  conflicts = find_conflicts(rows, labels, deciders, reach)
+  is_kept = choose(rows, labels, deciders, reach)
   positions = positions_of(is_kept)
   kept = positions.map(position => examples[position])
-  store = Condensed { examples: kept, positions, conflicts, limit: none, distance }
+  store = Condensed { examples: kept, positions, conflicts, limit, distance }
 
-  // The store gives each example its decider's label.
+  // The store gives each example its decider's label, from within the limit.
   prove every position, example in examples {
     every at in 0..store.positions.size {
       if store.is_nearest(at, example.value) {
         labels[store.positions[at]] == labels[deciders[position]]
+          and rows[position][store.positions[at]] <= reach
       }
     }
   } by {
-    nearest_kept_agrees(rows[position], labels, is_kept, store.positions, at, deciders[position])
+    nearest_kept_agrees(
+      rows[position],
+      labels,
+      is_kept,
+      store.positions,
+      at,
+      deciders[position],
+      reach,
+    )
   }
 
   store
@@ -366,12 +394,22 @@ fn find_deciders(rows: [List<Distance>], stays: [Bool]) -> List<Size> {
   rows.map(row => nearest_kept(row, stays) else panic("the example whose turn is first stays"))
 }
 
-fn find_conflicts<L: Key>(rows: [List<Distance>], labels: [L], deciders: [Size]) -> List<Conflict> {
+// Fails if an example can neither be given its own label nor be called a conflict.
+fn find_conflicts<L: Key>(
+  rows: [List<Distance>],
+  labels: [L],
+  deciders: [Size],
+  reach: Limit,
+) -> List<Conflict> {
   proved require is_square(rows, labels.size) and deciders.size == rows.size
   proved require every decider in deciders { decider < rows.size }
 
   claim if fails {
     any position, row in rows { row[deciders[position]] > 0.0 }
+  }
+
+  claim if succeeds {
+    every position, row in rows { row[deciders[position]] <= reach }
   }
 
   claim if succeeds {
@@ -392,7 +430,7 @@ fn find_conflicts<L: Key>(rows: [List<Distance>], labels: [L], deciders: [Size])
   var conflicts = List<Conflict>()
   for position, row in rows {
     other = deciders[position]
-    if labels[other] == labels[position] { continue }
+    if labels[other] == labels[position] and row[other] <= reach { continue }
     if row[other] > 0.0 { fail ApartFromItself { position } }
     conflicts.push(Conflict { position, other })
   }
@@ -402,9 +440,15 @@ fn find_conflicts<L: Key>(rows: [List<Distance>], labels: [L], deciders: [Size])
 
 // Says which examples to keep. Keeping one can spoil the answer for another that had been right,
 // so it goes over them until nothing is added.
-fn choose<L: Key>(rows: [List<Distance>], labels: [L], deciders: [Size]) -> List<Bool> {
+fn choose<L: Key>(
+  rows: [List<Distance>],
+  labels: [L],
+  deciders: [Size],
+  reach: Limit,
+) -> List<Bool> {
   proved require is_square(rows, labels.size) and deciders.size == rows.size
   proved require every decider in deciders { decider < rows.size }
+  proved require every position, row in rows { row[deciders[position]] <= reach }
   proved require every position, row in rows {
     every other in deciders {
       comes_first(row[deciders[position]], deciders[position], row[other], other)
@@ -413,7 +457,7 @@ fn choose<L: Key>(rows: [List<Distance>], labels: [L], deciders: [Size]) -> List
 
   claim terminates
   claim result.size == rows.size
-  claim every position, row in rows { is_settled(row, labels, result, deciders[position]) }
+  claim every position, row in rows { is_settled(row, labels, result, deciders[position], reach) }
 
   var is_kept = List.filled(rows.size, false)
   loop {
@@ -432,12 +476,18 @@ fn choose<L: Key>(rows: [List<Distance>], labels: [L], deciders: [Size]) -> List
       }
 
       // A pass that adds nothing has found every example settled.
-      invariant has_grown
-        or every done in 0..position { is_settled(rows[done], labels, is_kept, deciders[done]) }
+      invariant has_grown or every done in 0..position {
+        is_settled(rows[done], labels, is_kept, deciders[done], reach)
+      }
 
       decider = deciders[position]
       if is_kept[decider] { continue }
-      if nearest_kept(row, is_kept) is some(at) and labels[at] == labels[decider] { continue }
+      if nearest_kept(row, is_kept) is some(at)
+          and labels[at] == labels[decider]
+          and row[at] <= reach {
+        continue
+      }
+
       is_kept[decider] = true
       has_grown = true
     }
@@ -588,15 +638,16 @@ spec fn is_nearest_kept(at: Int, row: [Distance], is_kept: [Bool]) -> Bool {
   }
 }
 
-// The kept examples give this row's example its decider's label.
+// The kept examples give this row's example its decider's label, from within reach.
 spec fn is_settled<L: Exact + Equal>(
   row: [Distance],
   labels: [L],
   is_kept: [Bool],
   decider: Int,
+  reach: F64,
 ) -> Bool {
   row.size == labels.size == is_kept.size and 0 <= decider < row.size and any at in 0..row.size {
-    is_nearest_kept(at, row, is_kept) and labels[at] == labels[decider]
+    is_nearest_kept(at, row, is_kept) and labels[at] == labels[decider] and row[at] <= reach
   }
 }
 

@@ -86,6 +86,26 @@ test "a distance that's never quite zero is only refused if it costs an example 
   }
 }
 
+test "with a limit, enough examples are kept that none of them is too far" {
+  examples = line("rrrrrrr.....g")
+  expect Condensed.new(examples, gap).positions == [0, 7]
+  expect Condensed.new(examples, gap, limit: 6.0).positions == [0, 7]
+  expect Condensed.new(examples, gap, limit: 5.0).positions == [0, 6, 7]
+  expect Condensed.new(examples, gap, limit: 2.0).positions == [0, 3, 6, 7]
+  expect Condensed.new(examples, gap, limit: 0.0).examples == examples
+}
+
+test "with a limit, a conflict still gets its majority's label" {
+  store = Condensed.new(line("g") + all_at(9, [:red, :green, :green]), gap, limit: 1.0)
+  expect store.positions == [0, 2] and store.conflicts == [Conflict { position: 1, other: 2 }]
+  expect store.classify(9).label == :green
+}
+
+test "an example that's beyond the limit even from itself is refused" {
+  expect Condensed.new(line("r.g"), padded_gap, limit: 0.0) fails ApartFromItself { position: 0 }
+  expect Condensed.new(line("r.g"), padded_gap, limit: 1e-16).classify(2).label == :green
+}
+
 fn one_is_apart(a: Int, b: Int) -> F64 {
   if a == 1 and b == 1 { 5.0 } else { gap(a, b) }
 }
@@ -95,6 +115,11 @@ test "an example that's above zero from itself can't rely on a duplicate that's 
   expect Condensed.new(line("rr") + line("g") + line("g"), one_is_apart) fails ApartFromItself {
     position: 1,
   }
+}
+
+test "an example that's beyond the limit from itself can rely on a neighbor that's within it" {
+  expect Condensed.new(line("rr"), one_is_apart, limit: 1.0).classify(1).label == :red
+  expect Condensed.new(line("rr"), one_is_apart, limit: 0.5) fails ApartFromItself { position: 1 }
 }
 
 fn gap_or_nan(a: Int, b: Int) -> F64 {

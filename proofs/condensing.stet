@@ -9,15 +9,16 @@ proof fn nearest_kept_agrees<L: Exact + Equal>(
   positions: [Size],
   at: Int,
   decider: Int,
+  reach: F64,
 ) {
-  require is_settled(row, labels, is_kept, decider),
+  require is_settled(row, labels, is_kept, decider, reach),
     lists_kept(positions, is_kept),
     0 <= at < positions.size
   require every other, position in positions {
     comes_first(row[positions[at]], at, row[position], other)
   }
 
-  claim labels[positions[at]] == labels[decider]
+  claim labels[positions[at]] == labels[decider] and row[positions[at]] <= reach
 }
 
 // In a group, taking turns comes to a vote.

@@ -1,5 +1,5 @@
 // Stores that have a limit, by the names that a caller uses.
-import nearvote { Condensed, Example, Neighbor, TooFar, Vote }
+import nearvote { Condensed, Conflict, Example, InvalidDistance, Neighbor, TooFar, Vote }
 
 type Fruit = lime | lemon | orange
 
@@ -15,6 +15,64 @@ fn answer(label: Fruit, position: Size, distance: F64) -> Vote<Fruit> {
 
 fn expect_too_far(store: Condensed<Int, Fruit>, value: Int, position: Size, distance: F64) {
   expect store.classify(value) fails TooFar(far) and far == TooFar { position, distance }
+}
+
+fn fruits() -> List<Example<Int, Fruit>> {
+  weighed(:lime, [60]) + weighed(:lemon, [100]) + weighed(:orange, [150])
+}
+
+test "a value gets a label up to the limit, and is too far beyond it" {
+  store = Condensed.new(fruits(), difference, limit: 15.0)
+  expect store.limit == 15.0 and store.positions == [0, 1, 2]
+  expect store.classify(70) == answer(:lime, 0, 10.0)
+  expect store.classify(75) == answer(:lime, 0, 15.0)
+  expect_too_far(store, 76, position: 0, distance: 16.0)
+  expect_too_far(store, 900, position: 2, distance: 750.0)
+
+  unlimited = Condensed.new(fruits(), difference)
+  expect unlimited.limit is none and unlimited.classify(900) == answer(:orange, 2, 750.0)
+}
+
+test "of two that are equally near, the earlier is named" {
+  expect_too_far(Condensed.new(fruits(), difference, limit: 19.0), 80, position: 0, distance: 20.0)
+  expect Condensed.new(fruits(), difference, limit: 20.0).classify(80) == answer(:lime, 0, 20.0)
+}
+
+test "a limit of zero only lets a match through" {
+  store = Condensed.new(fruits(), difference, limit: 0.0)
+  expect store.classify(100) == answer(:lemon, 1, 0.0)
+  expect_too_far(store, 101, position: 1, distance: 1.0)
+}
+
+fn infinite_from_2000(a: Int, b: Int) -> F64 {
+  if a == 2000 { F64.infinity() } else { difference(a, b) }
+}
+
+test "an infinite distance is too far, unless the limit is infinite too" {
+  store = Condensed.new(fruits(), infinite_from_2000, limit: 15.0)
+  expect_too_far(store, 2000, position: 0, distance: F64.infinity())
+
+  lime = answer(:lime, 0, F64.infinity())
+  boundless = Condensed.new(fruits(), infinite_from_2000, limit: F64.infinity())
+  expect boundless.limit == F64.infinity() and boundless.classify(2000) == lime
+  expect Condensed.new(fruits(), infinite_from_2000).classify(2000) == lime
+}
+
+fn nan_from_900_to_150(a: Int, b: Int) -> F64 {
+  if a == 900 and b == 150 { 0.0 / 0.0 } else { difference(a, b) }
+}
+
+test "an invalid distance is reported, however far the value is from the rest" {
+  store = Condensed.new(fruits(), nan_from_900_to_150, limit: 15.0)
+  expect store.classify(900) fails InvalidDistance { from: none, to: 2, .. }
+}
+
+test "a duplicate that's outvoted isn't named as the nearest" {
+  examples = weighed(:lime, [60]) + weighed(:lemon, [60, 60]) + weighed(:orange, [150])
+  store = Condensed.new(examples, difference, limit: 5.0)
+  expect store.conflicts == [Conflict { position: 0, other: 1 }]
+  expect store.classify(63) == answer(:lemon, 1, 3.0)
+  expect_too_far(store, 66, position: 1, distance: 6.0)
 }
 
 test "a restored store has the limit that it's given, or none" {
