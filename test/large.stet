@@ -1,6 +1,6 @@
 // Runs every call on 1,500 words under edit distance, which is well past the few hundred examples
 // that the package is meant for. Each word is a garbled copy of its label.
-import nearvote { Calibrated, Classifier, Condensed, Example }
+import nearvote { Calibrated, Classifier, Condensed, Example, TooFar }
 import random
 
 const words = ["station", "nation", "stallion", "relation", "rotation", "starling", "sterling"]
@@ -77,6 +77,26 @@ fn found(label: Str, classifier: Classifier<Text, Text>) -> Size {
   report.first_where(row => row.label == label)?.correct else panic("the label has examples")
 }
 
+// A limit of two edits turns a foreign word away, and changes no original example's label.
+fn check_limit(examples: [Example<Text, Text>], unlimited: Condensed<Text, Text>) {
+  store = Condensed.new(examples, edit_distance, limit: 2.0)
+  check(store.examples.size < examples.size, "a store with a limit still shrinks")
+  check(store.conflicts == unlimited.conflicts, "a limit changes no conflict")
+  for example in examples {
+    check(
+      store.classify(example.value).label == unlimited.classify(example.value).label,
+      "a limit changes no original example's label",
+    )
+  }
+
+  _ = store.classify("hippopotamus") catch TooFar(far) {
+    Console.print("with a limit, kept {store.examples.size}, and {far}")
+    return
+  }
+
+  panic("expected that a foreign word is too far")
+}
+
 fn main() {
   var rng = random.new(1)
   examples = garbled(1500, edit rng)
@@ -112,5 +132,6 @@ fn main() {
     "size {classifier.neighborhood_size}, correct {correct}, covered {covered}, "
       + "offered {offered}, kept {store.examples.size}, conflicts {store.conflicts.size}"
   )
+  check_limit(examples, store)
   check_rare_label(edit rng)
 }

@@ -1,7 +1,7 @@
 // Compares the package, as a user sees it, with a slow model that calls none of its code.
 import nearvote {
   ApartFromItself, Calibrated, Classifier, Condensed, Conflict, Example, InvalidDistance,
-  LabelCount, LabelReport, Neighbor, Suspect, Trial, Vote,
+  LabelCount, LabelReport, Limit, Neighbor, Suspect, TooFar, Trial, Vote,
 }
 import random
 
@@ -432,6 +432,34 @@ test "a condensed store answers with its nearest example, however far" (
   }
 }
 
+// No limit, or one that some distance between spots is exactly at.
+fn each_limit() -> Limit? { each<Limit?>(none, 0.0, 1.0, 2.0, 3.0, F64.infinity()) }
+
+fn is_beyond(distance: F64, limit: Limit?) -> Bool { limit is some(most) and distance > most }
+
+test "a store with a limit answers from within it, or says that the value is too far" (
+  drawn: Drawn,
+  ruler: Ruler,
+) {
+  limit = each_limit()
+  store = Condensed.new(samples(drawn), apart(_, _, ruler), limit)
+  expect store.limit == limit
+  for value in spots_and_beyond[..] + [-1_000_000, 50] {
+    at = model_voters(value, store.examples, 1, ruler)[0]
+    position = store.positions[at]
+    distance = apart(value, store.examples[at].value, ruler)
+    if store.examples.all(kept => is_beyond(apart(value, kept.value, ruler), limit)) {
+      expect store.classify(value) fails TooFar(far) and far == TooFar { position, distance }
+    } else {
+      expect store.classify(value) == Vote {
+        label: store.examples[at].label,
+        supporters: [Neighbor { position, distance }],
+        dissenters: [],
+      }
+    }
+  }
+}
+
 // The earliest of a value's duplicates that has their most common label. It needs a ruler that
 // makes groups.
 fn model_winner(value: Int, examples: [Sample], ruler: Ruler) -> Int {
@@ -469,7 +497,7 @@ fn model_nearest(
 
 test "a condensed store only gets its reported conflicts wrong" (drawn: Drawn, ruler: Ruler) {
   examples = samples(drawn)
-  store = Condensed.new(examples, apart(_, _, ruler))
+  store = Condensed.new(examples, apart(_, _, ruler), each_limit())
   expect store.examples == store.positions.map(position => examples[position])
   deciders = if ruler is :coarse {
     model_deciders(examples, (a, b) => apart(a, b, ruler))
@@ -523,31 +551,37 @@ test "a store keeps its promise under any distance, by the README's rule" (
   examples = drawn.map(((value, label)) => Sample { value, label })
   deciders = model_deciders(examples, (a, b) => look_up(a, b, steps))
   losers = positions_in(examples).filter(at => examples[deciders[at]].label != examples[at].label)
-  stranded =
-    losers.first_where(at => look_up(examples[at].value, examples[deciders[at]].value, steps) > 0.0)
+  limit = each_limit()
+  stranded = positions_in(examples).first_where(at => {
+    away = look_up(examples[at].value, examples[deciders[at]].value, steps)
+    (losers.has(at) and away > 0.0) or is_beyond(away, limit)
+  })
+
   if stranded is some(position) {
-    expect Condensed.new(examples, look_up(_, _, steps)) fails ApartFromItself(e)
+    expect Condensed.new(examples, look_up(_, _, steps), limit) fails ApartFromItself(e)
       and e.position == position
     expect look_up(examples[position].value, examples[position].value, steps) > 0.0
     return
   }
 
-  store = Condensed.new(examples, look_up(_, _, steps))
+  store = Condensed.new(examples, look_up(_, _, steps), limit)
   expect store.conflicts == losers.map(position => Conflict { position, other: deciders[position] })
   for position, example in examples {
     expect store.classify(example.value).label == examples[deciders[position]].label
   }
 }
 
-// Hart's rule, which adds the nearest of the full list for each example that the store gets wrong.
-fn model_kept(examples: [Sample], ruler: Ruler) -> List<Int> {
+// Hart's rule, which adds the nearest of the full list for each example that the store gets wrong,
+// or would call too far.
+fn model_kept(examples: [Sample], ruler: Ruler, limit: Limit?) -> List<Int> {
   var kept = List<Int>()
   loop {
     before = kept.size
     for example in examples {
       if not kept.is_empty() {
         answer = model_nearest(example.value, kept, examples, (a, b) => apart(a, b, ruler))
-        if examples[answer].label == example.label { continue }
+        is_too_far = is_beyond(apart(example.value, examples[answer].value, ruler), limit)
+        if examples[answer].label == example.label and not is_too_far { continue }
       }
 
       kept.push(model_voters(example.value, examples, 1, ruler)[0])
@@ -567,8 +601,9 @@ test "with no conflicts, the examples that are kept are those of Hart's rule" (
     if twins.all(twin => twin.label == sample.label) { examples.push(sample) }
   }
 
-  store = Condensed.new(examples, apart(_, _, ruler))
-  expect store.positions == model_kept(examples, ruler) and store.conflicts.is_empty()
+  limit = each_limit()
+  store = Condensed.new(examples, apart(_, _, ruler), limit)
+  expect store.positions == model_kept(examples, ruler, limit) and store.conflicts.is_empty()
 }
 
 fn bad_between(a: Int, b: Int, from: Int, to: Int) -> F64 {
@@ -591,7 +626,7 @@ test "one bad distance anywhere is refused, and the failure says where" {
   expect Calibrated.new(classifier, held_out) fails InvalidDistance(e) and e == between
 
   from_new = InvalidDistance { ..between, from: none }
-  store = Condensed.new(examples, bad_between(_, _, from + 100, to))
+  store = Condensed.new(examples, bad_between(_, _, from + 100, to), each_limit())
   expect classifier.classify(from + 100) fails InvalidDistance(e) and e == from_new
   expect Calibrated.new(classifier, []).predict(from + 100) fails InvalidDistance(e)
     and e == from_new

@@ -1,8 +1,8 @@
 // Restores saved stores, by the names that a caller uses.
 import json { Json }
 import nearvote {
-  Classifier, Condensed, Conflict, Example, InvalidDistance, InvalidPositions, Neighbor, NoExamples,
-  Vote,
+  Classifier, Condensed, Conflict, Example, InvalidDistance, InvalidPositions, Limit, Neighbor,
+  NoExamples, TooFar, Vote,
 }
 
 type Fruit = lime | lemon
@@ -112,6 +112,7 @@ data Saved is Json {
   examples: List<Example<Int, Fruit>>,
   positions: List<Size>,
   conflicts: List<Conflict>,
+  limit: Limit?,
 }
 
 // From 100, this is negative to any weight above 3.
@@ -120,23 +121,44 @@ fn bad_from_100(a: Int, b: Int) -> F64 {
 }
 
 test "a store that's been through a file answers and fails as it did" (drawn: Drawn) {
-  store =
-    Condensed.new(drawn.map(((value, label)) => Example<Int, Fruit> { value, label }), bad_from_100)
+  examples = drawn.map(((value, label)) => Example<Int, Fruit> { value, label })
+  store = Condensed.new(examples, bad_from_100, each<Limit?>(none, 0.0, 2.0, F64.infinity()))
   text = json.encode(Saved {
     examples: store.examples,
     positions: store.positions,
     conflicts: store.conflicts,
+    limit: store.limit,
   })
 
   saved = json.decode<Saved>(text)
-  restored = Condensed.restore(saved.examples, saved.positions, saved.conflicts, bad_from_100)
-  expect restored.conflicts == store.conflicts
+  restored =
+    Condensed.restore(saved.examples, saved.positions, saved.conflicts, bad_from_100, saved.limit)
+  expect restored.conflicts == store.conflicts and restored.limit == store.limit
   for value in -1..=100 {
-    vote = store.classify(value) catch InvalidDistance(failure) {
-      expect restored.classify(value) fails InvalidDistance(e) and e == failure
+    vote = store.classify(value) catch failure {
+      match failure {
+        InvalidDistance(bad) =>
+          expect restored.classify(value) fails InvalidDistance(e) and e == bad
+        TooFar(far) => expect restored.classify(value) fails TooFar(e) and e == far
+      }
+
       continue
     }
 
     expect restored.classify(value) == vote
   }
+}
+
+test "a file from before there were limits makes a store with none" {
+  text = `{"examples":[{"value":60,"label":"lime"}],"positions":[3],"conflicts":[]}`
+  saved = json.decode<Saved>(text)
+  store =
+    Condensed.restore(saved.examples, saved.positions, saved.conflicts, difference, saved.limit)
+  expect store.limit is none and store.classify(900) == answer(Fruit.lime, 3, 840.0)
+}
+
+test "a file whose limit is negative or not a number is refused" {
+  parts = `"examples":[{"value":60,"label":"lime"}],"positions":[3],"conflicts":[]`
+  limit = each("-1", `"NaN"`)
+  expect json.decode<Saved>("\{{parts},\"limit\":{limit}}") fails json.Error { path: "limit", .. }
 }
