@@ -3,7 +3,7 @@ import ./calibration {
   Calibrated, Confidence, Doubt, Prediction, doubt_in, group_in, is_among, is_too_few, share_below,
 }
 import ./classifier { Classifier, NeighborhoodSize }
-import ./condensing { Condensed, Conflict, is_reported }
+import ./condensing { Condensed, Conflict, Limit, TooFar, is_reported }
 import ./neighbors { Example }
 import ./poll { Poll, count_in_any_order, one_winner }
 import ./reporting { LabelCount }
@@ -13,6 +13,13 @@ pub fn check_confidence(number: F64) -> Confidence? {
   claim (result is not none) == (0.0 <= number <= 1.0)
 
   Confidence.of(number)
+}
+
+// With a negative limit every value would be too far, and with a NaN none would.
+pub fn check_limit(number: F64) -> Limit? {
+  claim (result is not none) == (number >= 0.0)
+
+  Limit.of(number)
 }
 
 // A left-out example has no say in its own vote. Whatever its label is, and however near it is to
@@ -477,11 +484,16 @@ pub fn train_and_offer(
   _ = prediction.labels_for_each(confidence)
 }
 
-pub fn condense_and_ask(examples: [Example<Int, Int>], table: Map<(Int, Int), F64>, value: Int) {
+pub fn condense_and_ask(
+  examples: [Example<Int, Int>],
+  table: Map<(Int, Int), F64>,
+  limit: Limit?,
+  value: Int,
+) {
   claim never panics
   claim terminates
 
-  _ = Condensed.new(examples, look_up(_, _, table)).classify(value)
+  _ = Condensed.new(examples, look_up(_, _, table), limit).classify(value)
 }
 
 pub fn restore_and_ask(
@@ -489,43 +501,68 @@ pub fn restore_and_ask(
   positions: [Size],
   conflicts: [Conflict],
   table: Map<(Int, Int), F64>,
+  limit: Limit?,
   value: Int,
 ) {
   claim never panics
   claim terminates
 
-  _ = Condensed.restore(examples, positions, conflicts, look_up(_, _, table)).classify(value)
+  _ = Condensed.restore(examples, positions, conflicts, look_up(_, _, table), limit).classify(value)
 }
 
 // A condensed store gives an original example its own label, unless it reports a conflict for it.
+// Whatever the limit is, it never turns one away.
 pub fn condense_then_classify(
   examples: [Example<Int, Int>],
   table: Map<(Int, Int), F64>,
+  limit: Limit?,
   position: Size,
 ) -> ProofOnly<Bool> {
   require position < examples.size
 
-  claim if succeeds { result }
+  claim succeeds and result
 
-  store = Condensed.new(examples, look_up(_, _, table))
+  store = Condensed.new(examples, look_up(_, _, table), limit) catch _ { return proof_only(true) }
   vote = store.classify(examples[position].value)
   proof_only((vote.label == examples[position].label) != is_reported(position, store.conflicts))
 }
 
+// The limit as its owner sees it, with none of condensing's definitions. A label comes from one of
+// the owner's own examples that's within it, and a value that's too far is beyond it from all that
+// were kept.
+pub fn limit_then_classify(
+  examples: [Example<Int, Int>],
+  table: Map<(Int, Int), F64>,
+  limit: Limit,
+  value: Int,
+) -> ProofOnly<Bool> {
+  claim if succeeds { result }
+
+  store = Condensed.new(examples, look_up(_, _, table), limit)
+  vote = store.classify(value) catch TooFar(_) {
+    return proof_only(every kept in store.examples { look_up(value, kept.value, table) > limit })
+  }
+
+  source = examples[vote.supporters[0].position]
+  proof_only(source.label == vote.label and look_up(value, source.value, table) <= limit)
+}
+
 // A store's own parts are never refused, and with the same distance they make the very same store.
-// So it has the same answer, or the same failure, for every value.
+// The limit is one of them. So it has the same answer, or the same failure, for every value.
 pub fn condense_then_restore(
   examples: [Example<Int, Int>],
   table: Map<(Int, Int), F64>,
+  limit: Limit?,
 ) -> ProofOnly<Bool> {
   claim succeeds and result
 
-  saved = Condensed.new(examples, look_up(_, _, table)) catch _ { return proof_only(true) }
+  saved = Condensed.new(examples, look_up(_, _, table), limit) catch _ { return proof_only(true) }
   restored = Condensed.restore(
     copy saved.examples,
     copy saved.positions,
     copy saved.conflicts,
     look_up(_, _, table),
+    saved.limit,
   )
   proof_only(identical(restored, saved))
 }
