@@ -35,7 +35,7 @@ None.
 - A confidence outside 0 to 1, a `max_size` below 1, or a limit that's negative or a NaN, is the caller's mistake, and panics. `Confidence.of(x)` and `Limit.of(x)` check one from outside.
 - In a condensed store, the earlier of two equally near examples decides. The store isn't always the smallest possible.
 - A value that's exactly at a store's limit is within it. One that's beyond it fails with `TooFar`, unless any of its distances is invalid.
-- A store with a limit also keeps the examples that it takes to have every original one within the limit, so it may be larger than one without.
+- A store with a limit keeps enough examples that every original one is within the limit. So it may keep other examples than a store without one, and more of them.
 - An infinite limit keeps the same examples and gives the same answers as no limit, but reads back as infinite.
 - A duplicate that's outvoted is never kept in the store.
 - If a distance puts an example above zero from itself, and that costs the example its label, condensing fails with `ApartFromItself`. That includes one whose label rested on a duplicate that's outvoted. But if the example that decides is at zero distance, it's reported as a conflict. With a limit, condensing also fails that way if such an example is beyond the limit from every example that could be kept.

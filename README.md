@@ -1,22 +1,31 @@
 # nearvote
-A Stet package that classifies any value by a vote of its nearest labeled examples. You bring a few hundred examples and a distance function. It chooses how many neighbors vote, offers a set of plausible labels at the confidence that you ask for, points out labels that may be mistakes, and can shrink the examples to a smaller store. If one of your labels is rare, see [Rare labels](#rare-labels).
+A Stet package that classifies any value by a vote of its nearest labeled examples. You bring a few hundred examples and a distance function. It chooses how many neighbors vote, offers a set of plausible labels at the confidence that you ask for, points out labels that may be mistakes, and can shrink the examples to a smaller store, which can say that a value is too far from all of them. If one of your labels is rare, see [Rare labels](#rare-labels).
 
 Add it with `stet add PATH/TO/nearvote me/nearvote`, and then:
 
 ```stet
 import json { Json }
-import me/nearvote { Calibrated, Classifier, Condensed, Conflict, Example }
+import me/nearvote { Calibrated, Classifier, Condensed, Conflict, Example, Limit, TooFar }
 
 data Saved is Json {
   examples: List<Example<Int, Text>>,
   positions: List<Size>,
   conflicts: List<Conflict>,
+  limit: Limit?,
 }
 
 fn difference(a: Int, b: Int) -> F64 { (F64(a) - F64(b)).abs() }
 
 fn weighed(label: Str, grams: [Int]) -> List<Example<Int, Text>> {
   grams.map(value => Example<Int, Text> { value, label })
+}
+
+fn identify(store: Condensed<Int, Text>, grams: Int) -> Text {
+  vote = store.classify(grams) catch TooFar(far) {
+    return "too far, at {far.distance} from example {far.position}"
+  }
+
+  vote.label
 }
 
 fn main() {
@@ -33,16 +42,24 @@ fn main() {
   Console.print(calibrated.predict(58).labels(0.9).join(" or "))  // lime
   Console.print(calibrated.predict(87).labels(0.9).join(" or "))  // lemon or lime
 
-  store = Condensed.new(examples, difference)
+  // Without a limit, this store would call a stone of 900 grams a lemon.
+  store = Condensed.new(examples, difference, limit: 30.0)
   Console.print("{store.examples.size} kept")  // 5 kept
+  Console.print(identify(store, 900))  // too far, at 796 from example 7
 
-  // Save the store's three parts, and later restore it with the same distance.
-  text = json.encode(
-    Saved { examples: store.examples, positions: store.positions, conflicts: store.conflicts }
-  )
+  // Save the store's four parts, and later restore it with the same distance.
+  text = json.encode(Saved {
+    examples: store.examples,
+    positions: store.positions,
+    conflicts: store.conflicts,
+    limit: store.limit,
+  })
+
   saved = json.decode<Saved>(text)
-  restored = Condensed.restore(saved.examples, saved.positions, saved.conflicts, difference)
-  Console.print(restored.classify(67).label)  // lemon
+  restored =
+    Condensed.restore(saved.examples, saved.positions, saved.conflicts, difference, saved.limit)
+  Console.print(identify(restored, 67))  // lemon
+  Console.print(identify(restored, 900))  // too far, at 796 from example 7
 }
 ```
 
@@ -60,8 +77,9 @@ demo/main.stet is a fuller program, with records for values and a variant for la
 | `prediction.labels_for_each(confidence)` | The same kind of list, at a confidence that holds for each label separately. |
 | `calibrated.always_offered(confidence)` | Each `label` that has too few calibration examples for `labels_for_each` to rule it out, with the `count` that it has. They're in order of first appearance, in the examples and then the calibration set. |
 | `Condensed.new(examples, distance)` | A smaller store: the `examples` that it kept, their original `positions`, and the `conflicts`. |
-| `Condensed.restore(examples, positions, conflicts, distance)` | The store that those parts came from. It measures no distance. |
-| `store.classify(value)` | A `Vote` by the nearest kept example alone. |
+| `Condensed.new(examples, distance, limit: 30.0)` | A store that only labels values within that distance of a kept example. `store.limit` reads it back, and is none for a store with no limit. |
+| `Condensed.restore(examples, positions, conflicts, distance, limit)` | The store that those parts came from. It measures no distance. If `limit` is none or left out, the store has no limit. |
+| `store.classify(value)` | A `Vote` by the nearest kept example alone. If that's beyond the limit, it fails with `TooFar`, which has that example's original `position` and its `distance`. |
 
 ## Rare labels
 The label that matters most, such as a defect, is often rare, and the common ones outvote it. In one trial, with a label that was 8% of 250 examples, the overall score was 94%. But the vote found that label 30% of the time, a confidence of 0.9 offered it 31% of the time, and 63% of its correct examples were called suspects. A report shows the problem, and a balanced vote and a confidence for each label are two cures, which work alone or together.
@@ -120,7 +138,9 @@ fn main() {
 - **A conflict** is an example that the store gives another label. Examples at zero distance from each other form a group of duplicates, and the store gives the whole group the label that most of them have. A tie goes to the tied label that appears first in the group. The members with any other label are the `conflicts`, in the examples' order, and each one's `other` is the group's earliest member with the winning label.
 - **Some distances make no such groups,** being zero one way only, or in a chain, or above zero from an example to itself. This rule covers them, and comes to the majority wherever there is a group. The examples take turns, from the one that's at zero from the most examples of its own label, and then the earliest. One is set aside if it's at zero from one with another label that has had its turn and stayed. Each example then gets the label of the nearest that stayed, or the earliest of those that are equally near. An example that loses its label this way is a conflict if that one is at zero distance. If it's farther, condensing fails with `ApartFromItself`, which can only happen to an example that's above zero from itself.
 - **Condensing** keeps the single nearest neighbor's answers for the original examples, and not those of the classifier's larger vote. That includes wrong labels, so remove real mistakes first. For a new value, the store's answer may differ from the full list's.
-- **To save a store,** write out its `examples`, `positions` and `conflicts` in any format that keeps their order, and give them to `Condensed.restore` with the same distance, as above. With no examples, that fails with `NoExamples`. Otherwise it fails with `InvalidPositions` if the positions aren't one for each example (`:wrong_count`) or don't strictly rise (`:not_rising`). Read each position as a `Size`, or through `Size.of`, so that a negative one is refused too. Restoring doesn't check the conflicts, and can't tell whether the distance is the same.
+- **A limit** is zero or more, and a value that's exactly at it is within it. An infinite one turns nothing away. An invalid distance still fails with `InvalidDistance`, however far the value is from the rest. `store.classify` can fail with either type, so name the one that you catch, as in `catch TooFar(far)` or `catch InvalidDistance(e)`.
+- **A limit can change which examples are kept,** and a small one makes a larger store, since condensing keeps enough examples that none of the original ones is too far. If your distance puts an example beyond the limit from itself, and from every other that could be kept, condensing fails with `ApartFromItself`. The limit is measured from the kept examples, so a new value can be too far even though it's near one that was dropped.
+- **To save a store,** write out its `examples`, `positions`, `conflicts` and `limit` in any format that keeps their order, and give them to `Condensed.restore` with the same distance, as above. Stet's JSON keeps an infinite limit, and reads a file that has no limit as none. To change the limit, condense again, since restoring with a smaller one can turn original examples away. With no examples, restoring fails with `NoExamples`. Otherwise it fails with `InvalidPositions` if the positions aren't one for each example (`:wrong_count`) or don't strictly rise (`:not_rising`). Read each position as a `Size`, or through `Size.of`, so that a negative one is refused too. Restoring doesn't check the conflicts, and can't tell whether the distance and the limit are the same.
 - **Cost.** Training, `suspects`, `report` and condensing each measure every pair of examples, and condensing holds those distances while it works. Classifying measures the distance to each example once, and `predict` also looks through the examples once for each label. On short words under edit distance, making every call but `report` once takes a fraction of a second with 500 examples, and about 8 seconds and 300 MB with 5,000.
 
 ## What's proved
@@ -131,15 +151,16 @@ These are proved for Int values and labels, with any number of examples and labe
 - **The offered labels.** A label is more doubtful the smaller its share of the vote, and then the farther its nearest example is beyond the nearest of any label. The winner comes first. Any other label from either set is offered exactly if the calibration examples that were less doubtful, divided by n + 1, come to less than the confidence. Those follow from the least doubtful, with none repeated. Asking for higher confidence, of either kind, never removes a label.
 - **A confidence for each label.** The same holds of `labels_for_each`, with the label's own m calibration examples in place of all n. `always_offered` lists exactly the labels for which the confidence is above m / (m + 1), each once and with its m, and each is offered for every value.
 - **Coverage.** Take any pool of labeled values, and predict each one with all the others as the calibration set. The share whose true label is offered is at least the confidence, up to a float's rounding, where a label that was in neither set doesn't count as a miss. With `labels_for_each`, that holds among the values of each label. That gives the promised rate on new values only if you've seen every label, and your calibration set is a fair sample that the classifier wasn't trained on. The package can't check either.
-- **Condensing.** A store gives an original example its own label exactly when it doesn't report a conflict for it. Each conflict is between different labels at zero distance. The kept examples are in their original order, and `store.classify` reports the nearest of them, with its original position and true distance.
+- **Condensing.** With any limit or none, a store gives an original example its own label exactly when it doesn't report a conflict for it. Each conflict is between different labels at zero distance. The kept examples are in their original order, and `store.classify` reports the nearest of them, with its original position and true distance.
+- **The limit.** A store never gives a label from an example that's farther than its limit. It fails with `TooFar` exactly if the value's distances are all valid and no kept example is within the limit. That names the nearest kept example, or the earliest of those that are equally near, with its original position and true distance. A store from `Condensed.new` has the limit that it was given, and never calls an original example too far, even a conflict.
 - **Duplicates.** Where an example is at zero from itself, and each example at zero from it is at zero from just the same ones, they're a group. No label has more of its members than the one that the store gives them, and a tie goes to the label that appears first. A conflict in a group names the earliest member with that label.
-- **Restoring.** `Condensed.restore` keeps its parts as given. It succeeds exactly if there are examples and the positions are one for each and strictly rise, whatever the conflicts and the distance are. The parts of a store from `Condensed.new`, with the same distance, make an identical store, which has the same answer or failure for every value. Your file format isn't covered.
-- **Failures.** A call fails with `InvalidDistance` exactly if a distance that it measures is negative or a NaN. For training and condensing, that includes each example's distance to itself. Those two and restoring fail with `NoExamples` exactly if the list is empty. `ApartFromItself` needs an example that's above zero from itself. Given a valid confidence and `max_size`, no call in the table above panics or runs forever, unless your distance does or memory runs out. `Confidence.of` accepts exactly the numbers from 0 to 1.
+- **Restoring.** `Condensed.restore` keeps its parts as given. It succeeds exactly if there are examples and the positions are one for each and strictly rise, whatever the conflicts, the limit and the distance are. The parts of a store from `Condensed.new`, including its limit, with the same distance, make an identical store, which has the same answer or failure for every value. Your file format isn't covered.
+- **Failures.** A call fails with `InvalidDistance` exactly if a distance that it measures is negative or a NaN. For training and condensing, that includes each example's distance to itself. Those two and restoring fail with `NoExamples` exactly if the list is empty. `ApartFromItself` needs an example that's above zero from itself. Given a valid confidence, `max_size` and limit, no call in the table above panics or runs forever, unless your distance does or memory runs out. `Confidence.of` accepts exactly the numbers from 0 to 1, and `Limit.of` exactly those that are zero or more.
 
 Your own types and distance run the same generic code, but the proofs aren't repeated for them unless a claim of yours depends on them. A claim that rests on a `Classifier` or a `Calibrated` needs a distance that provably can't panic. The example's can't, but `F64((a - b).abs())` could overflow. A program with such a distance can still be released, if it makes no such claim. A module with `must not panic` can't call the package, but a function with `claim never panics` can.
 
 ## What's checked at run time
-Each distance is checked as it's measured. A confidence outside 0 to 1, or a `max_size` below 1, panics if you pass it without `Confidence.of` or `NeighborhoodSize.of`.
+Each distance is checked as it's measured. A confidence outside 0 to 1, a `max_size` below 1, or a limit that's negative or a NaN, panics if you pass it without `Confidence.of`, `NeighborhoodSize.of` or `Limit.of`.
 
 ## What's only tested
 - `Vote.share()`, and the order of the suspects.
@@ -150,7 +171,7 @@ Each distance is checked as it's measured. A confidence outside 0 to 1, or a `ma
 - The order of the conflicts, and that none is listed twice.
 - Where there's no group, which examples are conflicts, which one each names as `other`, and that it gets that one's label.
 - That restoring measures no distance.
-- That `ApartFromItself` comes only when an example would lose its label, which kind of `InvalidPositions` you get, and the positions and the numbers in a failure.
-- Which examples condensing keeps, and that it makes the store smaller.
+- That `ApartFromItself` comes only when an example would lose its label, which kind of `InvalidPositions` you get, and the positions and the numbers in any failure but `TooFar`.
+- Which examples condensing keeps, and that it makes the store smaller. That includes keeping the same ones with an infinite limit as with none.
 
-tests/model.tests compares the package with a slow, plain model. It generates short lists with many ties and duplicates, up to a dozen labels, and lopsided and infinite distances. For condensing, it generates whole tables of distances too. It also has fixed lists of 250 examples, one with a neighborhood of over 50 and one with forty labels. Its tests of votes run both balanced and not. tests/rare_labels.tests has worked cases for rare labels. tests/restoring.tests takes stores through JSON and back. test/large.stet runs 1,500 words under edit distance, and then makes one word rare. test/importer.sh releases and runs each example above in a project of its own, both as it is and with a distance that can overflow. slow/claiming_importer.sh, which is run by hand, releases a program that claims that its calls never panic.
+tests/model.tests compares the package with a slow, plain model. It generates short lists with many ties and duplicates, up to a dozen labels, and lopsided and infinite distances. For condensing, it generates whole tables of distances too. It also has fixed lists of 250 examples, one with a neighborhood of over 50 and one with forty labels. Its tests of votes run both balanced and not, and those of generated stores run with several limits. tests/rare_labels.tests has worked cases for rare labels, and tests/limits.tests for limits. tests/restoring.tests takes stores through JSON and back. test/large.stet runs 1,500 words under edit distance, condenses them with and without a limit, and then makes one word rare. test/importer.sh releases and runs each example above in a project of its own, both as it is and with a distance that can overflow. slow/claiming_importer.sh, which is run by hand, releases a program that claims that its calls never panic.
