@@ -14,7 +14,7 @@ cd claiming
 rm -f src/main.tests
 stet add "$package" me/nearvote
 cat > src/main.stet <<'END'
-import me/nearvote { Calibrated, Classifier, Example }
+import me/nearvote { Calibrated, Classifier, Condensed, Example, Limit }
 
 fn difference(a: Int, b: Int) -> F64 { (F64(a) - F64(b)).abs() }
 
@@ -32,7 +32,16 @@ fn offer(examples: [Example<Int, Text>], is_balanced: Bool, value: Int) -> List<
   prediction.labels_for_each(0.9)
 }
 
+fn identify(examples: [Example<Int, Text>], limit: Limit?, value: Int) -> Text {
+  claim never panics
+
+  store = Condensed.new(examples, difference, limit)
+  restored = Condensed.restore(store.examples, store.positions, store.conflicts, difference, limit)
+  restored.classify(value).label
+}
+
 fn main() {
+  _ = identify([Example<Int, Text> { value: 1, label: "ok" }], 2.0, 3)
   Console.print(offer([Example<Int, Text> { value: 1, label: "ok" }], true, 3).join(" or "))
 }
 END
