@@ -146,16 +146,18 @@ fn main() {
 ## What's proved
 These are proved for Int values and labels, with any number of examples and labels, balanced or not, and with any table of distances, even a lopsided one. poll.stet defines a vote without the package's code, and proved.stet has the rules that span several calls.
 - **Votes.** In the vote that `classify` or `predict` returns, or that comes with a suspect, an example votes exactly if fewer than `neighborhood_size` others are strictly nearer. Each voter is listed once, on its own side, nearest first and at its true distance. No label has more votes than the winner, or in a balanced vote more weight, and a tie goes to the nearest voter, and then the earliest.
-- **Evaluation.** An example has no say in its own vote, as a voter or in a weight. Each trial's `correct` is the number of examples that get their own label from the others. Its `average` is from 0 to 1, and is those examples' part of the whole if each label is worth the same, split evenly among its examples, up to rounding. The chosen size is the smallest with the most correct, or if balanced, the smallest within 1e-9 of the best average. The suspects are exactly the examples that the others outvote, each listed once.
+- **Evaluation.** An example has no say in its own vote, as a voter or in a weight. Each trial's `correct` is the number of examples that get their own label from the others. Its `average` is the fraction of each label's examples that do, averaged over the labels, up to rounding. Of the sizes tried, the chosen one is the smallest with the most correct, or if balanced, the smallest within 1e-9 of the best average. The suspects are exactly the examples that the others outvote, each listed once.
 - **The report.** It has one row for each label, with the true counts of what the others' vote gives its examples. A row's misses are the other labels that any of them gets, in the rows' order.
-- **The offered labels.** A label is more doubtful the smaller its share of the vote, and then the farther its nearest example is beyond the nearest of any label. The winner comes first. Any other label from either set is offered exactly if the calibration examples that were less doubtful, divided by n + 1, come to less than the confidence. Those follow from the least doubtful, with none repeated. Asking for higher confidence, of either kind, never removes a label.
+- **The offered labels.** The winner comes first. For any other label in either set, count the calibration examples whose true label was less doubtful than this one is now. With n calibration examples, the label is offered exactly if that count, divided by n + 1, is below the confidence. Those labels follow from the least doubtful, with none repeated. A label's doubt has two parts: the share of the voters against it, and how much farther its nearest example is than the nearest of any label. That the share counts first is only tested. Asking for higher confidence, of either kind, never removes a label.
 - **A confidence for each label.** The same holds of `labels_for_each`, with the label's own m calibration examples in place of all n. `always_offered` lists exactly the labels for which the confidence is above m / (m + 1), each once and with its m, and each is offered for every value.
 - **Coverage.** Take any pool of labeled values, and predict each one with all the others as the calibration set. The share whose true label is offered is at least the confidence, up to a float's rounding, where a label that was in neither set doesn't count as a miss. With `labels_for_each`, that holds among the values of each label. That gives the promised rate on new values only if you've seen every label, and your calibration set is a fair sample that the classifier wasn't trained on. The package can't check either.
-- **Condensing.** With any limit or none, a store gives an original example its own label exactly when it doesn't report a conflict for it. Each conflict is between different labels at zero distance. The kept examples are in their original order, and `store.classify` reports the nearest of them, with its original position and true distance.
+- **Condensing.** A store from `Condensed.new`, with any limit or none, gives an original example its own label exactly when it doesn't report a conflict for it. Each conflict is between different labels at zero distance. The kept examples are in their original order, and a label from `store.classify` comes from the nearest of them, with its original position and true distance.
 - **The limit.** A store never gives a label from an example that's farther than its limit. It fails with `TooFar` exactly if the value's distances are all valid and no kept example is within the limit. That names the nearest kept example, or the earliest of those that are equally near, with its original position and true distance. A store from `Condensed.new` has the limit that it was given, and never calls an original example too far, even a conflict.
 - **Duplicates.** Where an example is at zero from itself, and each example at zero from it is at zero from just the same ones, they're a group. No label has more of its members than the one that the store gives them, and a tie goes to the label that appears first. A conflict in a group names the earliest member with that label.
-- **Restoring.** `Condensed.restore` keeps its parts as given. It succeeds exactly if there are examples and the positions are one for each and strictly rise, whatever the conflicts, the limit and the distance are. The parts of a store from `Condensed.new`, including its limit, with the same distance, make an identical store, which has the same answer or failure for every value. Your file format isn't covered.
+- **Restoring.** `Condensed.restore` keeps its parts as given. It succeeds exactly if there are examples and the positions are one for each and strictly rise, whatever the conflicts, the limit and the distance are. The parts of a store from `Condensed.new`, including its limit, with the same distance, make an identical store, which has the same answer or failure for every value. Your file format isn't covered. With any other limit or distance, nothing is proved about what the original examples get.
 - **Failures.** A call fails with `InvalidDistance` exactly if a distance that it measures is negative or a NaN. For training and condensing, that includes each example's distance to itself. Those two and restoring fail with `NoExamples` exactly if the list is empty. `ApartFromItself` needs an example that's above zero from itself. Given a valid confidence, `max_size` and limit, no call in the table above panics or runs forever, unless your distance does or memory runs out. `Confidence.of` accepts exactly the numbers from 0 to 1, and `Limit.of` exactly those that are zero or more.
+
+**A good score doesn't prove that `classify` does as well.** The trials, the suspects and the report only describe votes with one example left out. A balanced classifier whose `neighborhood_size` is close to its number of examples can have a perfect report, and yet never give the rare label. REVIEWS.md has this bug. Until it's fixed, pass a `max_size` well below the number of examples, and try `classify` on some values of each label.
 
 Your own types and distance run the same generic code, but the proofs aren't repeated for them unless a claim of yours depends on them. A claim that rests on a `Classifier` or a `Calibrated` needs a distance that provably can't panic. The example's can't, but `F64((a - b).abs())` could overflow. A program with such a distance can still be released, if it makes no such claim. A module with `must not panic` can't call the package, but a function with `claim never panics` can.
 
@@ -166,7 +168,7 @@ Each distance is checked as it's measured. A confidence outside 0 to 1, a `max_s
 - `Vote.share()`, and the order of the suspects.
 - The order of the report's rows, and of `always_offered`.
 - That rounding leaves an average within 1e-14 of the exact one, and a perfect one at exactly 1.
-- That a label's votes count before its remoteness, when doubts are compared, and the order of labels that are equally doubtful.
+- Which part of a label's doubt counts first, and the order of labels that are equally doubtful.
 - That a label that's far from everything is ruled out, given enough calibration examples.
 - The order of the conflicts, and that none is listed twice.
 - Where there's no group, which examples are conflicts, which one each names as `other`, and that it gets that one's label.
