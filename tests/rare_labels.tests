@@ -1,5 +1,7 @@
 // What the package offers for a rare label, as a user sees it.
-import nearvote { Calibrated, Neighbor, Classifier, Example, LabelCount, LabelReport }
+import nearvote {
+  Calibrated, Neighbor, Classifier, Example, LabelCount, LabelReport, NeighborhoodSize,
+}
 
 type Label = ok | bad | red | green | blue | pink
 type Sample = Example<Int, Label>
@@ -106,6 +108,48 @@ test "equal weights go to the nearest voter, and a share counts each voter once"
   classifier = balanced_parts()
   expect classifier.classify(49).label == :ok and classifier.classify(49).share() == 0.75
   expect classifier.classify(53).label == :bad and classifier.classify(53).share() == 0.25
+}
+
+fn correct(classifier: Classifier<Int, Label>) -> List<Int> {
+  classifier.trials.map(trial => trial.correct)
+}
+
+fn found(classifier: Classifier<Int, Label>) -> List<(Label, Int, Int)> {
+  classifier.report().map(row => (row.label, row.correct, row.count))
+}
+
+// The bad parts are too short or too long.
+fn two_sided_parts() -> List<Sample> {
+  labeled(:ok, [10, 12, 14, 16, 18, 20]) + labeled(:bad, [7, 8, 22, 23])
+}
+
+test "a balanced classifier gives a rare label that lies on both sides of the common one" {
+  max_size = each<NeighborhoodSize?>(none, 9)
+  classifier = Classifier.new(two_sided_parts(), gap, max_size, is_balanced: true)
+  expect classifier.classify(each(7, 8, 22, 23)).label == :bad
+  expect classifier.classify(15).label == :ok
+  expect correct(classifier) == [8, 8, 8, 4, 6] and classifier.neighborhood_size == 1
+  expect found(classifier) == [(:ok, 4, 6), (:bad, 4, 4)]
+}
+
+test "it does so with hundreds of examples too" {
+  examples = labeled(:ok, List.filled_by(200, at => 100 + 2 * at))
+    + labeled(:bad, [90, 92, 94, 96, 97, 98, 500, 501, 502, 504, 506, 508])
+  classifier = Classifier.new(examples, gap, is_balanced: true)
+  expect classifier.classify(90).label == :bad and classifier.classify(508).label == :bad
+  expect classifier.classify(300).label == :ok
+  expect classifier.trials.size == 106 and classifier.neighborhood_size == 1
+  expect found(classifier) == [(:ok, 198, 200), (:bad, 12, 12)]
+}
+
+test "only a balanced classifier stops at half of its examples, and max_size can lower that" {
+  expect Classifier.new(two_sided_parts(), gap).trials.size == 9
+  expect Classifier.new(two_sided_parts(), gap, max_size: 3, is_balanced: true).trials.size == 3
+}
+
+test "two or three balanced examples have one trial" {
+  examples = labeled(:ok, [10, 20][..each(1, 2)]) + labeled(:bad, [54])
+  expect Classifier.new(examples, gap, is_balanced: true).trials.size == 1
 }
 
 fn colors_calibrated_on(held_out: [Sample]) -> Calibrated<Int, Label> {
