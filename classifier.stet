@@ -29,6 +29,7 @@ pub type Classifier<T: Owned + Copy, L: Owned + Copy + Key> {
   distance: fn(T, T) -> F64,
 }
   claim @neighborhood_size <= max(@examples.size - 1, 1) and not @examples.is_empty()
+  claim if @is_balanced and @examples.size > 1 { 2 * @neighborhood_size <= @examples.size }
 
 // Tries every neighborhood size, up to `max_size` if that's given, and keeps the smallest of those
 // that get the most examples right. It measures the distance from each example to every other.
@@ -67,12 +68,14 @@ pub fn Classifier.new(
   }
 
   claim if succeeds and result.examples.size > 1 {
-    result.trials.size == min(result.examples.size - 1, max_size else result.examples.size)
-      and if is_balanced {
-        is_best_on_average(result.neighborhood_size, result.trials)
-      } else {
-        is_best(result.neighborhood_size, result.trials)
-      }
+    count = result.examples.size
+    if is_balanced {
+      result.trials.size == min(count / 2, max_size else count)
+        and is_best_on_average(result.neighborhood_size, result.trials)
+    } else {
+      result.trials.size == min(count - 1, max_size else count)
+        and is_best(result.neighborhood_size, result.trials)
+    }
   }
 
   if examples.is_empty() { fail NoExamples {} }

@@ -117,7 +117,7 @@ test "each balanced size is scored as the model does, and the best average is ke
 ) {
   for examples in [samples(drawn), varied_samples(varied)] {
     classifier = Classifier.new(examples, apart(_, _, ruler), is_balanced: true)
-    expect classifier.trials.size == examples.size - 1
+    expect classifier.trials.size == examples.size / 2
     for trial in classifier.trials {
       expect trial.correct
         == examples.size - model_mistakes(examples, trial.size, ruler, is_balanced: true).size
