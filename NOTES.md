@@ -17,6 +17,7 @@ None.
 11. The report's misses are exactly the suspects.
 12. A store never gives me a label from an example that's farther than its limit.
 13. A value is only called too far if no kept example is within the limit.
+14. A balanced classifier's size is never more than half its number of examples, unless it has only one.
 
 ## Other rules that a user would notice
 - Each voter has one vote, however near it is. A balanced vote divides each label's votes by its number of examples, and equal fractions tie.

@@ -68,7 +68,7 @@ demo/main.stet is a fuller program, with records for values and a variant for la
 | Call | What it gives |
 |-|-|
 | `Classifier.new(examples, distance)` | A classifier. It tries every neighborhood size, or those up to `max_size:`, by leaving out each example in turn. `neighborhood_size` is the best, and `trials` has each one's score: how many are `correct`, and the `average` over the labels. |
-| `Classifier.new(examples, distance, is_balanced: true)` | A classifier with a balanced vote, whose size goes by the `average`. `classifier.is_balanced` reads the choice back. |
+| `Classifier.new(examples, distance, is_balanced: true)` | A classifier with a balanced vote, whose size goes by the `average`, and is at most half its number of examples. `classifier.is_balanced` reads the choice back. |
 | `classifier.classify(value)` | A `Vote`: the `label`, its `share()`, and the `supporters` and `dissenters`, nearest first. Each of those has a `position` in your list of examples and a `distance`. |
 | `classifier.suspects()` | The examples that the others outvote, clearest first, each with that vote. |
 | `classifier.report()` | A `LabelReport` for each `label`: its `count` of examples, how many of them the others' vote gets `correct`, and its `misses`, each a `label` and a `count`. Both lists follow the labels' first appearance. The misses are the suspects. With only one example, it's empty. |
@@ -125,6 +125,7 @@ fn main() {
 
 - **The report** costs as much time as `suspects`. Read it before you remove a rare label's suspects, since most of them may be right. Each trial's `average` shows the problem too. It's the fraction of each label's examples that come out right, averaged over the labels.
 - **A balanced vote** has the same voters, but a label's weight is its votes divided by its number of examples, and the heaviest wins. An example that's left out isn't counted. The size is the smallest whose average is within 1e-9 of the best. Classifying, trials, suspects, the report and a prediction's winner all use this vote. A vote's `share()`, the order of the suspects and how doubtful a label is still count each voter once, so a winner may have a small share.
+- **A balanced classifier only tries sizes up to half its number of examples,** rounded down, and its `trials` list just those. `max_size` can lower that, but not raise it. With one example, the size is 1.
 - **Balancing costs the common labels.** In that trial, it found the rare label 80% of the time, but the overall score fell to 85%. It also magnifies mistakes: one misspelled label with a single example won 11% of all values. So look through the report for tiny counts first. Its calls take up to about twice as long with a trivial distance, and measure no more distances.
 - **A confidence for each label** weighs a label against just its own m calibration examples, so each label is offered for at least that share of its own values. The winner comes first, and the rest follow from the least doubtful, though one may be skipped while a later one is offered.
 - **That costs longer lists, and more calibration examples.** A rare label is offered for more of the other labels' values too. A confidence above m / (m + 1) always offers a label, even when m is 0, so 0.9 needs at least 9 of every label, and 0.99 needs 99. `always_offered` says which to collect more of. A label that only the calibration set has is never ruled out at a confidence above 0, listed or not, so give the classifier some examples of it.
@@ -146,7 +147,7 @@ fn main() {
 ## What's proved
 These are proved for Int values and labels, with any number of examples and labels, balanced or not, and with any table of distances, even a lopsided one. poll.stet defines a vote without the package's code, and proved.stet has the rules that span several calls.
 - **Votes.** In the vote that `classify` or `predict` returns, or that comes with a suspect, an example votes exactly if fewer than `neighborhood_size` others are strictly nearer. Each voter is listed once, on its own side, nearest first and at its true distance. No label has more votes than the winner, or in a balanced vote more weight, and a tie goes to the nearest voter, and then the earliest.
-- **Evaluation.** An example has no say in its own vote, as a voter or in a weight. Each trial's `correct` is the number of examples that get their own label from the others. Its `average` is the fraction of each label's examples that do, averaged over the labels, up to rounding. Of the sizes tried, the chosen one is the smallest with the most correct, or if balanced, the smallest within 1e-9 of the best average. The suspects are exactly the examples that the others outvote, each listed once.
+- **Evaluation.** An example has no say in its own vote, as a voter or in a weight. Each trial's `correct` is the number of examples that get their own label from the others. Its `average` is the fraction of each label's examples that do, averaged over the labels, up to rounding. The sizes tried run from 1 to one less than the number of examples, or if balanced to half that number, and stop at `max_size`. So a balanced classifier's size is never more than half its number of examples, unless it has only one. Of those sizes, the chosen one is the smallest with the most correct, or if balanced, the smallest within 1e-9 of the best average. The suspects are exactly the examples that the others outvote, each listed once.
 - **The report.** It has one row for each label, with the true counts of what the others' vote gives its examples. A row's misses are the other labels that any of them gets, in the rows' order.
 - **The offered labels.** The winner comes first. For any other label in either set, count the calibration examples whose true label was less doubtful than this one is now. With n calibration examples, the label is offered exactly if that count, divided by n + 1, is below the confidence. Those labels follow from the least doubtful, with none repeated. A label's doubt has two parts: the share of the voters against it, and how much farther its nearest example is than the nearest of any label. That the share counts first is only tested. Asking for higher confidence, of either kind, never removes a label.
 - **A confidence for each label.** The same holds of `labels_for_each`, with the label's own m calibration examples in place of all n. `always_offered` lists exactly the labels for which the confidence is above m / (m + 1), each once and with its m, and each is offered for every value.
@@ -157,7 +158,7 @@ These are proved for Int values and labels, with any number of examples and labe
 - **Restoring.** `Condensed.restore` keeps its parts as given. It succeeds exactly if there are examples and the positions are one for each and strictly rise, whatever the conflicts, the limit and the distance are. The parts of a store from `Condensed.new`, including its limit, with the same distance, make an identical store, which has the same answer or failure for every value. Your file format isn't covered. With any other limit or distance, nothing is proved about what the original examples get.
 - **Failures.** A call fails with `InvalidDistance` exactly if a distance that it measures is negative or a NaN. For training and condensing, that includes each example's distance to itself. Those two and restoring fail with `NoExamples` exactly if the list is empty. `ApartFromItself` needs an example that's above zero from itself. Given a valid confidence, `max_size` and limit, no call in the table above panics or runs forever, unless your distance does or memory runs out. `Confidence.of` accepts exactly the numbers from 0 to 1, and `Limit.of` exactly those that are zero or more.
 
-**A good score doesn't prove that `classify` does as well.** The trials, the suspects and the report only describe votes with one example left out. A balanced classifier whose `neighborhood_size` is close to its number of examples can have a perfect report, and yet never give the rare label. REVIEWS.md has this bug. Until it's fixed, pass a `max_size` well below the number of examples, and try `classify` on some values of each label.
+**A score only describes left-out votes.** The trials, the suspects and the report all come from votes on your own examples, with one left out. They don't promise how new values will go.
 
 Your own types and distance run the same generic code, but the proofs aren't repeated for them unless a claim of yours depends on them. A claim that rests on a `Classifier` or a `Calibrated` needs a distance that provably can't panic. The example's can't, but `F64((a - b).abs())` could overflow. A program with such a distance can still be released, if it makes no such claim. A module with `must not panic` can't call the package, but a function with `claim never panics` can.
 

@@ -35,7 +35,9 @@ pub type Classifier<T: Owned + Copy, L: Owned + Copy + Key> {
 // that get the most examples right. It measures the distance from each example to every other.
 //
 // If `is_balanced`, each label's votes are divided by its number of examples, so that a rare label
-// can win, and the size goes by each trial's `average`. That usually costs the common labels.
+// can win, and the size goes by each trial's `average`. That usually costs the common labels. It
+// only tries sizes up to half of the examples. Once nearly all of them vote, every label weighs
+// about the same, and a left-out vote can be right where a new value's never is.
 //
 // `distance` is called with the value that's being classified, and then an example's value.
 pub fn Classifier.new(
@@ -79,10 +81,10 @@ pub fn Classifier.new(
   }
 
   if examples.is_empty() { fail NoExamples {} }
-  others = examples.size - 1
+  largest = if is_balanced { examples.size / 2 } else { examples.size - 1 }
   credits = credits_of(examples)
   var classifier = Classifier { examples, neighborhood_size: 1, is_balanced, trials: [], distance }
-  tallies = classifier.try_sizes(min(max_size else others, others), credits)
+  tallies = classifier.try_sizes(min(max_size else largest, largest), credits)
   trials = trials_from(tallies, credits)
   classifier.neighborhood_size = if is_balanced {
     best_size_on_average(trials)

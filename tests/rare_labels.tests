@@ -80,8 +80,8 @@ test "a classifier is only balanced if that's asked for" {
 
 test "a balanced classifier chooses its size by the average" {
   classifier = balanced_parts()
-  expect classifier.trials.map(trial => trial.correct) == [4, 5, 5, 6, 6, 5, 4]
-  expect averages(classifier) == twelfths([4, 7, 9, 10, 10, 9, 4])
+  expect correct(classifier) == [4, 5, 5, 6]
+  expect averages(classifier) == twelfths([4, 7, 9, 10])
   expect classifier.neighborhood_size == 4
 
   // Size 2 gets as many right.
