@@ -67,11 +67,17 @@ pub spec fn Poll.candidates(self) -> List<Int> { all_but(@left_out, @distances.s
 
 pub spec fn Poll.away(self, position: Int) -> F64 { @distances.get(position) else 0.0 }
 
-// An example votes if fewer than `size` others are strictly nearer, unless it's left out.
+// An example votes if fewer than `size` others are strictly nearer, unless it's left out. One
+// that's infinitely far only votes if every candidate is.
 pub spec fn Poll.is_voter(self, position: Int) -> Bool {
   0 <= position < @distances.size
     and position != @left_out
     and @candidates().count(other => @away(other) < @away(position)) < @size
+    and (@away(position).is_finite() or not @has_finite_candidate())
+}
+
+pub spec fn Poll.has_finite_candidate(self) -> Bool {
+  any position in 0..@distances.size { position != @left_out and @away(position).is_finite() }
 }
 
 pub spec fn Poll.turnout(self) -> Int { @candidates().count(position => @is_voter(position)) }

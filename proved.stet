@@ -7,6 +7,7 @@ import ./condensing { Condensed, Conflict, Limit, TooFar, is_reported }
 import ./neighbors { Example }
 import ./poll { Poll, count_in_any_order, one_winner }
 import ./reporting { LabelCount }
+import ./voting { Vote }
 
 // A confidence is a share. If 90 were taken for one, its caller would silently get every label.
 pub fn check_confidence(number: F64) -> Confidence? {
@@ -51,6 +52,16 @@ pub proof fn left_out_has_no_say(poll: Poll<Int>, position: Int, label: Int, dis
   prove every first in 0..poll.labels.size {
     changed.speaks_for_winner(first) == poll.speaks_for_winner(first)
   }
+}
+
+// No vote has both a voter at a finite distance and one at an infinite distance. Each vote that
+// `classify`, `suspects` or `predict` returns is some poll's outcome.
+pub proof fn no_vote_mixes_finite_and_infinite(poll: Poll<Int>, vote: Vote<Int>) {
+  require poll.is_outcome(vote)
+
+  spec voters = vote.supporters + vote.dissenters
+  claim (every voter in voters { voter.distance < F64.infinity() })
+    or every voter in voters { voter.distance == F64.infinity() }
 }
 
 // Asking for higher confidence, of either kind, never removes a label from the offered set.

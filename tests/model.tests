@@ -41,12 +41,14 @@ fn without(examples: [Sample], position: Int) -> List<Sample> {
   others
 }
 
-// An example votes if fewer than `size` examples are strictly nearer. Returns their positions.
+// An example votes if fewer than `size` examples are strictly nearer, but not from
+// infinitely far if any other is nearer than that. Returns their positions.
 fn model_voters(value: Int, examples: [Sample], size: Int, ruler: Ruler) -> List<Int> {
   away = examples.map(example => apart(value, example.value, ruler))
   List
     .filled_by(examples.size, position => position)
     .filter(position => away.count(other => other < away[position]) < size)
+    .filter(position => away[position] < F64.infinity() or away.min() == F64.infinity())
     .sorted_by(position => away[position])
 }
 
