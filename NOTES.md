@@ -18,10 +18,11 @@ None.
 12. A store never gives me a label from an example that's farther than its limit.
 13. A value is only called too far if no kept example is within the limit.
 14. A balanced classifier's size is never more than half its number of examples, unless it has only one.
+15. No vote has both a voter at a finite distance and one at an infinite distance.
 
 ## Other rules that a user would notice
 - Each voter has one vote, however near it is. A balanced vote divides each label's votes by its number of examples, and equal fractions tie.
-- Examples that are exactly as near as the last one in the neighborhood vote too, so a vote can have more voters than the neighborhood's size.
+- Examples that are exactly as near as the last one in the neighborhood vote too, so a vote can have more voters than the neighborhood's size. The exception is those at an infinite distance, which only vote if all that could vote are infinitely far.
 - A tied vote goes to the label with the nearest voter, and then to the one whose voter is earlier in the list.
 - Of neighborhood sizes that score equally, the smallest is chosen. For a balanced classifier, that's the smallest within 1e-9 of the best average.
 - A size's average is over all of the examples' labels, so a label with a single example counts as 0.

@@ -132,6 +132,7 @@ fn main() {
 
 ## Using it well
 - **The distance** is a named function, and may have stored arguments, as in `weighted(_, _, weights)`. It gets the value that's being classified first, and needn't be symmetric. It may be infinite. A negative number or a NaN fails with `InvalidDistance`, so use `max(d, 0.0)` if rounding can take yours below zero.
+- **Use infinity for "nothing in common".** An example at an infinite distance doesn't vote if any that could vote is at a finite one, so a vote may have fewer voters than `neighborhood_size`. A left-out example isn't one that could vote. If all are infinitely far, they all vote. A balanced weight is still divided by all of its label's examples, less one that's left out. Finite distances tie however large they are, so if yours tops out at some number, return `F64.infinity()` there. Otherwise all the examples at that number can vote together, and outvote exact matches.
 - **Only zero is zero.** Rounding often leaves a cosine distance about 1e-16 to either side of it, and then duplicates aren't seen as duplicates, and condensing can fail with `ApartFromItself`. So have a cosine distance return 0 for anything below about 1e-12.
 - **A duplicate is another example,** and votes when its twin is left out. Rows that were copied by accident inflate the scores in `trials` and hide suspects, so remove them first.
 - **Keeping the calibration set apart** from the classifier's examples is your job, since the package can't tell a reused example from a duplicate. One that's reused votes for its own copy, and too few labels are offered: with a neighborhood of 1, asking for 90% got 57%.
@@ -146,7 +147,7 @@ fn main() {
 
 ## What's proved
 These are proved for Int values and labels, with any number of examples and labels, balanced or not, and with any table of distances, even a lopsided one. poll.stet defines a vote without the package's code, and proved.stet has the rules that span several calls.
-- **Votes.** In the vote that `classify` or `predict` returns, or that comes with a suspect, an example votes exactly if fewer than `neighborhood_size` others are strictly nearer. Each voter is listed once, on its own side, nearest first and at its true distance. No label has more votes than the winner, or in a balanced vote more weight, and a tie goes to the nearest voter, and then the earliest.
+- **Votes.** In the vote that `classify` or `predict` returns, or that comes with a suspect, an example votes exactly if fewer than `neighborhood_size` others are strictly nearer, and either its distance is finite or all that could vote are infinitely far. So no vote has both a voter at a finite distance and one at an infinite distance. The trials, the report and a label's doubt go by the same voters. Each voter is listed once, on its own side, nearest first and at its true distance. No label has more votes than the winner, or in a balanced vote more weight, and a tie goes to the nearest voter, and then the earliest.
 - **Evaluation.** An example has no say in its own vote, as a voter or in a weight. Each trial's `correct` is the number of examples that get their own label from the others. Its `average` is the fraction of each label's examples that do, averaged over the labels, up to rounding. The sizes tried run from 1 to one less than the number of examples, or if balanced to half that number, and stop at `max_size`. So a balanced classifier's size is never more than half its number of examples, unless it has only one. Of those sizes, the chosen one is the smallest with the most correct, or if balanced, the smallest within 1e-9 of the best average. The suspects are exactly the examples that the others outvote, each listed once.
 - **The report.** It has one row for each label, with the true counts of what the others' vote gives its examples. A row's misses are the other labels that any of them gets, in the rows' order.
 - **The offered labels.** The winner comes first. For any other label in either set, count the calibration examples whose true label was less doubtful than this one is now. With n calibration examples, the label is offered exactly if that count, divided by n + 1, is below the confidence. Those labels follow from the least doubtful, with none repeated. A label's doubt has two parts: the share of the voters against it, and how much farther its nearest example is than the nearest of any label. That the share counts first is only tested. Asking for higher confidence, of either kind, never removes a label.
@@ -177,4 +178,4 @@ Each distance is checked as it's measured. A confidence outside 0 to 1, a `max_s
 - That `ApartFromItself` comes only when an example would lose its label, which kind of `InvalidPositions` you get, and the positions and the numbers in any failure but `TooFar`.
 - Which examples condensing keeps, and that it makes the store smaller. That includes keeping the same ones with an infinite limit as with none.
 
-tests/model.tests compares the package with a slow, plain model. It generates short lists with many ties and duplicates, up to a dozen labels, and lopsided and infinite distances. For condensing, it generates whole tables of distances too. It also has fixed lists of 250 examples, one with a neighborhood of over 50 and one with forty labels. Its tests of votes run both balanced and not, and those of generated stores run with several limits. tests/rare_labels.tests has worked cases for rare labels, and tests/limits.tests for limits. tests/restoring.tests takes stores through JSON and back. test/large.stet runs 1,500 words under edit distance, condenses them with and without a limit, and then makes one word rare. test/importer.sh releases and runs each example above in a project of its own, both as it is and with a distance that can overflow. slow/claiming_importer.sh, which is run by hand, releases a program that claims that its calls never panic.
+tests/model.tests compares the package with a slow, plain model. It generates short lists with many ties and duplicates, up to a dozen labels, and lopsided and infinite distances. For condensing, it generates whole tables of distances too. It also has fixed lists of 250 examples, one with a neighborhood of over 50 and one with forty labels. Its tests of votes run both balanced and not, and those of generated stores run with several limits. tests/rare_labels.tests has worked cases for rare labels, tests/infinity.tests for infinite distances, and tests/limits.tests for limits. tests/restoring.tests takes stores through JSON and back. test/large.stet runs 1,500 words under edit distance, condenses them with and without a limit, and then makes one word rare. test/importer.sh releases and runs each example above in a project of its own, both as it is and with a distance that can overflow. slow/claiming_importer.sh, which is run by hand, releases a program that claims that its calls never panic.

@@ -380,7 +380,8 @@ fn score_example<T, L: Owned + Copy + Key>(
     }
 
     // Sizes that end within one run of ties have the same voters, so the run is only read once.
-    if voters <= done { voters = voter_count(others, done + 1) }
+    // Once the voters fall short of the size, the rest are infinitely far, and no more will join.
+    if voters == done { voters = voter_count(others, done + 1) }
     prove voters == voter_count(others, done + 1)
     prove identical(
       ballots_of(others, examples)[..voters],

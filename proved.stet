@@ -320,7 +320,16 @@ pub fn count_misses_of(
       prove identical(own_doubts(label, classifier, held_out), doubts.without(seen))
       prove doubts.without(seen).count(doubt => doubt < own) == doubts.count(doubt => doubt < own)
       prove not (share_below(own, own_doubts(label, classifier, held_out)) < confidence)
-      prove F64(doubts.count(doubt => doubt < own)) / F64(total) >= confidence
+      prove F64(doubts.count(doubt => doubt < own)) / F64(total) >= confidence by {
+        share_is_at_least(
+          confidence,
+          own,
+          own_doubts(label, classifier, held_out),
+          doubts.count(doubt => doubt < own),
+          total,
+        )
+      }
+
       prove if least is some(low) and own < low {
         doubts[..seen].count(doubt => doubt < own) <= doubts[..seen].count(doubt => doubt < low)
       }
@@ -405,6 +414,19 @@ pub fn calibrate_then_list(
   }
 
   (always, offered)
+}
+
+proof fn share_is_at_least(
+  least: Confidence,
+  doubt: Doubt,
+  doubts: [Doubt],
+  below: Size,
+  total: Size,
+) {
+  require below == doubts.count(known => known < doubt), total == doubts.size + 1
+  require not (share_below(doubt, doubts) < least)
+
+  claim F64(below) / F64(total) >= least
 }
 
 proof fn share_is_at_most(doubt: Doubt, doubts: [Doubt], m: Size) {

@@ -16,15 +16,23 @@ pub fn Vote.share(self) -> F64 {
 
 // Returns how many neighbors vote, if the neighborhood's size is `size`. Any that are exactly as
 // near as the last of those vote too. Otherwise, with a distance that often ties, the labels that
-// the caller listed first would be favored.
+// the caller listed first would be favored. But those that are infinitely far only vote if they
+// all are, so there may be fewer voters than `size`.
 pub fn voter_count(ranking: [Neighbor], size: Size) -> Size {
   require 1 <= size <= ranking.size
 
-  claim size <= result <= ranking.size
+  claim 1 <= result <= ranking.size
   claim if is_nearest_first(ranking) {
     every place, neighbor in ranking {
-      (place < result) == (neighbor.distance <= ranking[size - 1].distance)
+      (place < result)
+        == (neighbor.distance <= ranking[size - 1].distance
+          and (neighbor.distance.is_finite() or not ranking[0].distance.is_finite()))
     }
+  }
+
+  if ranking[0].distance.is_finite() and not ranking[size - 1].distance.is_finite() {
+    return ranking.find_where(neighbor => not neighbor.distance.is_finite())
+      else panic("the last in the neighborhood is infinitely far")
   }
 
   var count = size
@@ -197,7 +205,7 @@ pub spec fn census_of<T, L>(
   if is_balanced { ranking.map(neighbor => examples[neighbor.position].label) } else { [] }
 }
 
-// The ballots of the nearest `size` neighbors, and of any that tie with them.
+// The ballots of the neighbors that vote, if the neighborhood's size is `size`.
 pub spec fn ballots_cast<T, L>(
   ranking: [Neighbor],
   size: Size,
@@ -209,7 +217,7 @@ pub spec fn ballots_cast<T, L>(
   ranking[..voter_count(ranking, size)].map(voter => examples[voter.position].label)
 }
 
-// Lets the nearest `size` neighbors vote, along with any that tie with them.
+// Holds the vote of a neighborhood of this size, whose voters `voter_count` decides.
 pub fn hold_vote<T, L: Key + Copy + Owned>(
   ranking: [Neighbor],
   size: Size,

@@ -20,9 +20,14 @@ pub spec fn Poll.is_ranked(self, ranking: [Neighbor]) -> Bool {
 
 // The first `count` of the ranking are the poll's voters.
 pub spec fn Poll.is_cut(self, ranking: [Neighbor], count: Int) -> Bool {
-  @is_ranked(ranking) and 1 <= @size <= count <= ranking.size and every place, neighbor in ranking {
-    (place < count) == (neighbor.distance <= ranking[@size - 1].distance)
-  }
+  @is_ranked(ranking)
+    and 1 <= @size <= ranking.size
+    and 1 <= count <= ranking.size
+    and every place, neighbor in ranking {
+      (place < count)
+        == (neighbor.distance <= ranking[@size - 1].distance
+          and (neighbor.distance.is_finite() or not ranking[0].distance.is_finite()))
+    }
 }
 
 proof fn count_by_rank<L>(poll: Poll<L>, ranking: [Neighbor], test: fn(Int) -> Bool) {
