@@ -15,6 +15,7 @@ stet add "$package" me/nearvote
 # Builds a program that gets a store back by the expression in $1, and asks it about a stone.
 build() {
   cat > src/main.stet <<END
+import json
 import me/nearvote { Condensed, Example, TooFar }
 
 fn difference(a: Int, b: Int) -> F64 { (F64(a) - F64(b)).abs() }
@@ -62,3 +63,8 @@ answers 'Condensed.restore(examples, positions, conflicts, difference, saved.lim
   'too far, at 796 from example 7'
 answers 'Condensed.restore(examples, positions, conflicts, difference, none)' lemon
 refused 'Condensed.restore(examples, positions, conflicts, difference)' arg-count
+refused 'Condensed.restore(examples, positions, conflicts, distance: difference)' arg-count
+
+# Nor can a caller go around `restore`, and get a store from its parts or straight from a file.
+refused 'Condensed<Int, Text> { examples, positions, conflicts, distance: difference }' private-field
+refused 'json.decode<Condensed<Int, Text>>("null")' unmet-trait
