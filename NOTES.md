@@ -19,6 +19,7 @@ None.
 13. A value is only called too far if no kept example is within the limit.
 14. A balanced classifier's size is never more than half its number of examples, unless it has only one.
 15. No vote has both a voter at a finite distance and one at an infinite distance.
+16. A restored store has no limit only if I said that it has none.
 
 ## Other rules that a user would notice
 - Each voter has one vote, however near it is. A balanced vote divides each label's votes by its number of examples, and equal fractions tie.

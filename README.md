@@ -78,7 +78,7 @@ demo/main.stet is a fuller program, with records for values and a variant for la
 | `calibrated.always_offered(confidence)` | Each `label` that has too few calibration examples for `labels_for_each` to rule it out, with the `count` that it has. They're in order of first appearance, in the examples and then the calibration set. |
 | `Condensed.new(examples, distance)` | A smaller store: the `examples` that it kept, their original `positions`, and the `conflicts`. |
 | `Condensed.new(examples, distance, limit: 30.0)` | A store that only labels values within that distance of a kept example. `store.limit` reads it back, and is none for a store with no limit. |
-| `Condensed.restore(examples, positions, conflicts, distance, limit)` | The store that those parts came from. It measures no distance. If `limit` is none or left out, the store has no limit. |
+| `Condensed.restore(examples, positions, conflicts, distance, limit)` | The store that those parts came from. It measures no distance. `limit` always has to be passed, and is `none` for a store with no limit. |
 | `store.classify(value)` | A `Vote` by the nearest kept example alone. If that's beyond the limit, it fails with `TooFar`, which has that example's original `position` and its `distance`. |
 
 ## Rare labels
@@ -142,7 +142,7 @@ fn main() {
 - **Condensing** keeps the single nearest neighbor's answers for the original examples, and not those of the classifier's larger vote. That includes wrong labels, so remove real mistakes first. For a new value, the store's answer may differ from the full list's.
 - **A limit** is zero or more, and a value that's exactly at it is within it. An infinite one turns nothing away. An invalid distance still fails with `InvalidDistance`, however far the value is from the rest. `store.classify` can fail with either type, so name the one that you catch, as in `catch TooFar(far)` or `catch InvalidDistance(e)`.
 - **A limit can change which examples are kept,** and a small one makes a larger store, since condensing keeps enough examples that none of the original ones is too far. If your distance puts an example beyond the limit from itself, and from every other that could be kept, condensing fails with `ApartFromItself`. The limit is measured from the kept examples, so a new value can be too far even though it's near one that was dropped.
-- **To save a store,** write out its `examples`, `positions`, `conflicts` and `limit` in any format that keeps their order, and give them to `Condensed.restore` with the same distance, as above. Stet's JSON keeps an infinite limit, and reads a file that has no limit as none. To change the limit, condense again, since restoring with a smaller one can turn original examples away. With no examples, restoring fails with `NoExamples`. Otherwise it fails with `InvalidPositions` if the positions aren't one for each example (`:wrong_count`) or don't strictly rise (`:not_rising`). Read each position as a `Size`, or through `Size.of`, so that a negative one is refused too. Restoring doesn't check the conflicts, and can't tell whether the distance and the limit are the same.
+- **To save a store,** write out its `examples`, `positions`, `conflicts` and `limit` in any format that keeps their order, and give them to `Condensed.restore` with the same distance, as above. A program that leaves the limit out of that call doesn't build. For parts that were saved with no limit, pass `none`. Stet's JSON keeps an infinite limit, and reads a file that has no limit as none, so save a store again if it had a limit that you didn't write out. To change the limit, condense again, since restoring with a smaller one can turn original examples away. With no examples, restoring fails with `NoExamples`. Otherwise it fails with `InvalidPositions` if the positions aren't one for each example (`:wrong_count`) or don't strictly rise (`:not_rising`). Read each position as a `Size`, or through `Size.of`, so that a negative one is refused too. Restoring doesn't check the conflicts, and can't tell whether the distance and the limit are the same.
 - **Cost.** Training, `suspects`, `report` and condensing each measure every pair of examples, and condensing holds those distances while it works. Classifying measures the distance to each example once, and `predict` also looks through the examples once for each label. On short words under edit distance, making every call but `report` once takes a fraction of a second with 500 examples, and about 8 seconds and 300 MB with 5,000.
 
 ## What's proved
@@ -174,8 +174,8 @@ Each distance is checked as it's measured. A confidence outside 0 to 1, a `max_s
 - That a label that's far from everything is ruled out, given enough calibration examples.
 - The order of the conflicts, and that none is listed twice.
 - Where there's no group, which examples are conflicts, which one each names as `other`, and that it gets that one's label.
-- That restoring measures no distance.
+- That restoring measures no distance, and that a program which doesn't pass it a limit doesn't build.
 - That `ApartFromItself` comes only when an example would lose its label, which kind of `InvalidPositions` you get, and the positions and the numbers in any failure but `TooFar`.
 - Which examples condensing keeps, and that it makes the store smaller. That includes keeping the same ones with an infinite limit as with none.
 
-tests/model.tests compares the package with a slow, plain model. It generates short lists with many ties and duplicates, up to a dozen labels, and lopsided and infinite distances. For condensing, it generates whole tables of distances too. It also has fixed lists of 250 examples, one with a neighborhood of over 50 and one with forty labels. Its tests of votes run both balanced and not, and those of generated stores run with several limits. tests/rare_labels.tests has worked cases for rare labels, tests/infinity.tests for infinite distances, and tests/limits.tests for limits. tests/restoring.tests takes stores through JSON and back. test/large.stet runs 1,500 words under edit distance, condenses them with and without a limit, and then makes one word rare. test/importer.sh releases and runs each example above in a project of its own, both as it is and with a distance that can overflow. slow/claiming_importer.sh, which is run by hand, releases a program that claims that its calls never panic.
+tests/model.tests compares the package with a slow, plain model. It generates short lists with many ties and duplicates, up to a dozen labels, and lopsided and infinite distances. For condensing, it generates whole tables of distances too. It also has fixed lists of 250 examples, one with a neighborhood of over 50 and one with forty labels. Its tests of votes run both balanced and not, and those of generated stores run with several limits. tests/rare_labels.tests has worked cases for rare labels, tests/infinity.tests for infinite distances, and tests/limits.tests for limits. tests/restoring.tests takes stores through JSON and back. test/large.stet runs 1,500 words under edit distance, condenses them with and without a limit, and then makes one word rare. test/lost_limit.sh tries to build programs that restore a store without its limit. test/importer.sh releases and runs each example above in a project of its own, both as it is and with a distance that can overflow. slow/claiming_importer.sh, which is run by hand, releases a program that claims that its calls never panic.

@@ -210,13 +210,13 @@ pub fn Condensed.new(
 
 // Makes a store again from the parts of one that was saved, and measures no distance. With the same
 // distance and limit, it answers as that one did. The conflicts aren't checked, since no answer
-// uses them.
+// uses them. `limit` has no default, or a caller that forgot it would silently lose it.
 pub fn Condensed.restore(
   take examples: List<Example<T, L>>,
   take positions: List<Size>,
   take conflicts: List<Conflict>,
   take distance: fn(T, T) -> F64,
-  limit: Limit? = none,
+  limit: Limit?,
 ) -> Condensed<T, L> fails NoExamples | InvalidPositions {
   claim (fails NoExamples) == (old examples).is_empty()
   claim succeeds

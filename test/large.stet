@@ -123,7 +123,8 @@ fn main() {
     check((store.classify(example.value).label == example.label) != is_conflict, "labels are kept")
   }
 
-  restored = Condensed.restore(store.examples, store.positions, store.conflicts, edit_distance)
+  restored =
+    Condensed.restore(store.examples, store.positions, store.conflicts, edit_distance, store.limit)
   for example in examples + garbled(200, edit rng) {
     check(restored.classify(example.value) == store.classify(example.value), "it's restored")
   }

@@ -82,7 +82,7 @@ test "a restored store has the limit that it's given, or none" {
   expect store.classify(110) == answer(:lemon, 8, 10.0)
   expect_too_far(store, 116, position: 8, distance: 16.0)
 
-  unlimited = Condensed.restore(examples, [3, 8], [], difference)
+  unlimited = Condensed.restore(examples, [3, 8], [], difference, limit: none)
   expect unlimited.limit is none and unlimited.classify(116) == answer(:lemon, 8, 16.0)
 }
 

@@ -32,7 +32,8 @@ test "a restored store keeps a label that a classifier of its examples would los
   expect store.positions == [0, 1, 2]
   expect Classifier.new(store.examples, blocks, max_size: 1).classify((1, 1)).label == :green
 
-  restored = Condensed.restore(store.examples, store.positions, store.conflicts, blocks)
+  restored =
+    Condensed.restore(store.examples, store.positions, store.conflicts, blocks, limit: none)
   expect restored.classify((1, 1)) == answer(Color.red, 0, 1.0)
 }
 
@@ -41,7 +42,7 @@ fn five_fruits() -> List<Example<Int, Fruit>> {
 }
 
 test "a restored store answers with the original positions" {
-  store = Condensed.restore(five_fruits(), [0, 2, 3, 5, 6], [], difference)
+  store = Condensed.restore(five_fruits(), [0, 2, 3, 5, 6], [], difference, limit: none)
   expect store.classify(67) == answer(Fruit.lemon, 5, 1.0)
   expect store.classify(68) == answer(Fruit.lime, 3, 2.0)
 }
@@ -51,14 +52,14 @@ fn nan_to_66(a: Int, b: Int) -> F64 {
 }
 
 test "a bad distance isn't met until a value is classified" {
-  store = Condensed.restore(five_fruits(), [0, 2, 3, 5, 6], [], nan_to_66)
+  store = Condensed.restore(five_fruits(), [0, 2, 3, 5, 6], [], nan_to_66, limit: none)
   expect store.classify(58) fails InvalidDistance { from: none, to: 5, .. }
 }
 
 fn forbidden(_a: Int, _b: Int) -> F64 { panic("no distance should be measured") }
 
 test "restoring measures no distance" {
-  expect Condensed.restore(five_fruits(), [0, 2, 3, 5, 6], [], forbidden) succeeds
+  expect Condensed.restore(five_fruits(), [0, 2, 3, 5, 6], [], forbidden, limit: none) succeeds
   expect Condensed.restore(five_fruits(), [0, 2, 3, 5, 6], [], forbidden, limit: 15.0) succeeds
 }
 
@@ -66,19 +67,19 @@ fn three_limes() -> List<Example<Int, Fruit>> { weighed(:lime, [55, 60, 64]) }
 
 test "the parts are kept as given, even examples that condensing would drop" {
   conflicts: List<Conflict> = [Conflict { position: 7, other: 4 }]
-  store = Condensed.restore(three_limes(), [0, 4, 9], conflicts, difference)
+  store = Condensed.restore(three_limes(), [0, 4, 9], conflicts, difference, limit: none)
   expect store.examples == three_limes() and store.positions == [0, 4, 9]
   expect store.conflicts == conflicts
   expect store.classify(63) == answer(Fruit.lime, 9, 1.0)
 }
 
 test "any conflicts are accepted, and positions of any size" (conflicts: List<Conflict>) {
-  store = Condensed.restore(three_limes(), [0, 4, 1 << 56], conflicts, difference)
+  store = Condensed.restore(three_limes(), [0, 4, 1 << 56], conflicts, difference, limit: none)
   expect store.conflicts == conflicts and store.classify(63) == answer(Fruit.lime, 1 << 56, 1.0)
 }
 
 fn restore_limes(positions: List<Size>) {
-  _ = Condensed.restore(three_limes(), positions, [], difference)
+  _ = Condensed.restore(three_limes(), positions, [], difference, limit: none)
 }
 
 test "positions that aren't one for each example are refused" {
@@ -101,7 +102,13 @@ test "the failure says what's wrong with the positions" {
 }
 
 test "no examples are refused, whatever the positions are" (positions: List<Size>) {
-  expect Condensed.restore(weighed(:lime, []), positions, [], difference) fails NoExamples {}
+  expect Condensed.restore(
+    weighed(:lime, []),
+    positions,
+    [],
+    difference,
+    limit: none,
+  ) fails NoExamples {}
 }
 
 // There are few weights, so that ties, duplicates and conflicts are common.
