@@ -568,25 +568,31 @@ test "a store keeps its promise under any distance, by the README's rule" (
 
   store = Condensed.new(examples, look_up(_, _, steps), limit)
   expect store.conflicts == losers.map(position => Conflict { position, other: deciders[position] })
+  expect store.positions == model_kept(examples, deciders, (a, b) => look_up(a, b, steps), limit)
   for position, example in examples {
     expect store.classify(example.value).label == examples[deciders[position]].label
   }
 }
 
-// Hart's rule, which adds the nearest of the full list for each example that the store gets wrong,
-// or would call too far.
-fn model_kept(examples: [Sample], ruler: Ruler, limit: Limit?) -> List<Int> {
+// Hart's rule, which adds an example's decider wherever the store doesn't give it that one's label,
+// or would call it too far.
+fn model_kept(
+  examples: [Sample],
+  deciders: [Int],
+  distance: fn(Int, Int) -> F64,
+  limit: Limit?,
+) -> List<Int> {
   var kept = List<Int>()
   loop {
     before = kept.size
-    for example in examples {
+    for position, example in examples {
       if not kept.is_empty() {
-        answer = model_nearest(example.value, kept, examples, (a, b) => apart(a, b, ruler))
-        is_too_far = is_beyond(apart(example.value, examples[answer].value, ruler), limit)
-        if examples[answer].label == example.label and not is_too_far { continue }
+        answer = examples[model_nearest(example.value, kept, examples, distance)]
+        is_too_far = is_beyond(distance(example.value, answer.value), limit)
+        if answer.label == examples[deciders[position]].label and not is_too_far { continue }
       }
 
-      kept.push(model_voters(example.value, examples, 1, ruler)[0])
+      kept.push(deciders[position])
     }
 
     if kept.size == before { return kept.sorted() }
@@ -605,7 +611,32 @@ test "with no conflicts, the examples that are kept are those of Hart's rule" (
 
   limit = each_limit()
   store = Condensed.new(examples, apart(_, _, ruler), limit)
-  expect store.positions == model_kept(examples, ruler, limit) and store.conflicts.is_empty()
+  nearest = examples.map(example => model_voters(example.value, examples, 1, ruler)[0])
+  expect store.positions == model_kept(examples, nearest, (a, b) => apart(a, b, ruler), limit)
+    and store.conflicts.is_empty()
+}
+
+test "with conflicts too, the examples that are kept are the model's" (
+  drawn: Varied,
+  ruler: Ruler,
+) {
+  examples = varied_samples(drawn)
+  deciders = model_deciders(examples, (a, b) => apart(a, b, ruler))
+  limit = each_limit()
+  expect Condensed.new(examples, apart(_, _, ruler), limit).positions
+    == model_kept(examples, deciders, (a, b) => apart(a, b, ruler), limit)
+}
+
+// Even values are one lane, and odd ones are another beside it.
+fn across_lanes(a: Int, b: Int) -> F64 { (F64(a - b) / 2.0).hypot(F64(a % 2 - b % 2)) }
+
+test "the examples that are kept are the model's when that takes many passes" {
+  examples = List
+    .filled_by(60, value => Sample { value, label: value % 2 })
+    .sorted_by(sample => sample.label)
+  limit = each_limit()
+  expect Condensed.new(examples, across_lanes, limit).positions
+    == model_kept(examples, positions_in(examples), across_lanes, limit)
 }
 
 fn bad_between(a: Int, b: Int, from: Int, to: Int) -> F64 {
