@@ -180,7 +180,8 @@ pub fn Condensed.new(
 
   reach = limit else F64.infinity()
   conflicts = find_conflicts(rows, labels, deciders, reach)
-  is_kept = choose(rows, labels, deciders, reach)
+  numbers = number_labels(labels)
+  is_kept = choose(rows, numbers, deciders, reach)
   positions = positions_of(is_kept)
   kept = positions.map(position => examples[position])
   store = Condensed { examples: kept, positions, conflicts, limit, distance }
@@ -196,7 +197,7 @@ pub fn Condensed.new(
   } by {
     nearest_kept_agrees(
       rows[position],
-      labels,
+      numbers,
       is_kept,
       store.positions,
       at,
@@ -438,14 +439,28 @@ fn find_conflicts<L: Key>(
   conflicts
 }
 
+// Gives equal labels the same number, so that comparing two is one step however large they are.
+fn number_labels<L: Owned + Copy + Key>(labels: [L]) -> List<Size> {
+  claim result.size == labels.size
+  claim every position, number in result {
+    number < labels.size and labels[number] == labels[position]
+  }
+
+  var firsts = Map<L, Size>(), numbers = List<Size>()
+  for position, label in labels {
+    invariant every known, first in firsts { first < position and labels[first] == known }
+    invariant numbers.size == position
+      and every done, number in numbers { number < position and labels[number] == labels[done] }
+
+    numbers.push(firsts.get_or_insert(label, position))
+  }
+
+  numbers
+}
+
 // Says which examples to keep. Keeping one can spoil the answer for another that had been right,
 // so it goes over them until nothing is added.
-fn choose<L: Key>(
-  rows: [List<Distance>],
-  labels: [L],
-  deciders: [Size],
-  reach: Limit,
-) -> List<Bool> {
+fn choose(rows: [List<Distance>], labels: [Size], deciders: [Size], reach: Limit) -> List<Bool> {
   proved require is_square(rows, labels.size) and deciders.size == rows.size
   proved require every decider in deciders { decider < rows.size }
   proved require every position, row in rows { row[deciders[position]] <= reach }
@@ -639,9 +654,9 @@ spec fn is_nearest_kept(at: Int, row: [Distance], is_kept: [Bool]) -> Bool {
 }
 
 // The kept examples give this row's example its decider's label, from within reach.
-spec fn is_settled<L: Exact + Equal>(
+spec fn is_settled(
   row: [Distance],
-  labels: [L],
+  labels: [Size],
   is_kept: [Bool],
   decider: Int,
   reach: F64,

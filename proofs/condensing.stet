@@ -2,9 +2,9 @@
 
 part of condensing
 
-proof fn nearest_kept_agrees<L: Exact + Equal>(
+proof fn nearest_kept_agrees(
   row: [Distance],
-  labels: [L],
+  labels: [Size],
   is_kept: [Bool],
   positions: [Size],
   at: Int,
