@@ -7,6 +7,7 @@
 
 part proofs/condensing
 
+import cost
 import ./neighbors { Distance, Example, InvalidDistance, Neighbor, NoExamples, measure }
 import ./poll { all_measurable }
 import ./voting { Vote }
@@ -471,6 +472,7 @@ fn choose(rows: [List<Distance>], labels: [Size], deciders: [Size], reach: Limit
   }
 
   claim terminates
+  claim cost.steps() <= 8 * (rows.size + 1) * (rows.size + 1)
   claim result.size == rows.size
   claim every position, row in rows { is_settled(row, labels, result, deciders[position], reach) }
 

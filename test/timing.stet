@@ -1,4 +1,4 @@
-// Condensing takes about as long whatever order its examples are in.
+// Condensing takes about as long whatever its examples are, and whatever order they're in.
 import nearvote { Condensed, Example, Limit }
 import random
 
@@ -22,27 +22,89 @@ fn shuffled(take examples: List<Sample>) -> List<Sample> {
   mixed
 }
 
-// The least of three runs, since the machine may be busy with other scripts.
 fn time_to_condense(examples: [Sample], limit: Limit?) -> Duration {
-  var least = 1h
-  for _ in 0..3 {
-    start = Clock.monotonic()
-    _ = Condensed.new(examples, apart, limit)
-    least = min(least, Clock.monotonic() - start)
-  }
-
-  least
+  start = Clock.monotonic()
+  _ = Condensed.new(examples, apart, limit)
+  Clock.monotonic() - start
 }
 
-fn main() {
+// Compares two times that are taken one after the other. It has three tries, since the machine may
+// be busy with other scripts. At these sizes, a cubic time is dozens of times as long.
+fn check_as_fast<E>(
+  what: Str,
+  time: fn() -> Duration fails E,
+  usual_time: fn() -> Duration fails E,
+) {
+  for _ in 0..3 {
+    usual = usual_time()
+    taken = time()
+    if taken <= usual * 8 { return }
+    Log.line("{what} took {taken}, against {usual}")
+  }
+
+  panic("expected about the usual time")
+}
+
+fn check_lanes() {
   examples = lanes(5000)
   store = Condensed.new(examples, apart)
   if store.positions != List.filled_by(2500, at => 2 * at) or not store.conflicts.is_empty() {
     panic("expected that the lanes condense to their even positions, with no conflicts")
   }
 
-  listed = time_to_condense(examples, none)
-  mixed = time_to_condense(shuffled(examples), none)
-  Console.print("the lanes take {listed}, and {mixed} when they're shuffled")
-  if listed > mixed * 5 { panic("expected that they take about as long") }
+  check_as_fast(
+    "condensing the lanes",
+    () => time_to_condense(examples, none),
+    () => time_to_condense(shuffled(examples), none),
+  )
+}
+
+type Shape = noisy_lanes | wide_lanes | rings | duplicates | all_different
+type Order = by_label | backward | by_x | mixed
+
+fn draw(shape: Shape, count: Size) -> List<Sample> {
+  var rng = random.new(2)
+  lanes(count).map(sample => {
+    Point { x, y } = sample.value
+    radius = F64(count) / 12.0 + y
+    angle = x * 12.0 / F64(count)
+    value = match shape {
+      :noisy_lanes => Point { x: x + 0.1 * rng.normal(), y: y + 0.1 * rng.normal() }
+      :wide_lanes => Point { x, y: y * 4.0 }
+      :rings => Point { x: radius * angle.cos(), y: radius * angle.sin() }
+      :duplicates => Point { x: F64(rng.below(50)), y: 0.0 }
+      :all_different => sample.value
+    }
+
+    Sample { value, label: if shape is :all_different { "{x}" } else { sample.label } }
+  })
+}
+
+fn arrange(examples: [Sample], order: Order) -> List<Sample> {
+  match order {
+    :by_label => copy examples
+    :backward => examples.reversed()
+    :by_x => examples.sorted_by(sample => sample.value.x)
+    :mixed => shuffled(examples)
+  }
+}
+
+fn check_any_order(shape: Shape, order: Order, limit: Limit?) {
+  examples = arrange(draw(shape, 2000), order)
+  check_as_fast(
+    "condensing {shape.name}, {order.name}, within {limit else F64.infinity()}",
+    () => time_to_condense(examples, limit),
+    () => time_to_condense(shuffled(lanes(2000)), none),
+  )
+}
+
+fn main() {
+  limits: List<Limit?> = [none, 0.0, 30.0]
+  for shape in Shape.all {
+    for order in Order.all {
+      for limit in limits { check_any_order(shape, order, limit) }
+    }
+  }
+
+  check_lanes()
 }
