@@ -143,7 +143,7 @@ fn main() {
 - **A limit** is zero or more, and a value that's exactly at it is within it. An infinite one turns nothing away. An invalid distance still fails with `InvalidDistance`, however far the value is from the rest. `store.classify` can fail with either type, so name the one that you catch, as in `catch TooFar(far)` or `catch InvalidDistance(e)`.
 - **A limit can change which examples are kept,** and a small one makes a larger store, since condensing keeps enough examples that none of the original ones is too far. If your distance puts an example beyond the limit from itself, and from every other that could be kept, condensing fails with `ApartFromItself`. The limit is measured from the kept examples, so a new value can be too far even though it's near one that was dropped.
 - **To save a store,** write out its `examples`, `positions`, `conflicts` and `limit` in any format that keeps their order, and give them to `Condensed.restore` with the same distance, as above. A program that leaves the limit out of that call doesn't build. For parts that were saved with no limit, pass `none`. Stet's JSON keeps an infinite limit, and reads a file that has no limit as none, so save a store again if it had a limit that you didn't write out. To change the limit, condense again, since restoring with a smaller one can turn original examples away. With no examples, restoring fails with `NoExamples`. Otherwise it fails with `InvalidPositions` if the positions aren't one for each example (`:wrong_count`) or don't strictly rise (`:not_rising`). Read each position as a `Size`, or through `Size.of`, so that a negative one is refused too. Restoring doesn't check the conflicts, and can't tell whether the distance and the limit are the same.
-- **Cost.** Training, `suspects`, `report` and condensing each measure every pair of examples, and condensing holds those distances while it works. Classifying measures the distance to each example once, and `predict` also looks through the examples once for each label. On short words under edit distance, making every call but `report` once takes a fraction of a second with 500 examples, and about 8 seconds and 300 MB with 5,000.
+- **Cost.** Training, `suspects`, `report` and condensing each measure every pair of examples, and condensing holds those distances while it works. In any order, with or without a limit, condensing's time grows no faster than the number of pairs, apart from sorting. Classifying measures the distance to each example once, and `predict` also looks through the examples once for each label. On short words under edit distance, making every call but `report` once takes a fraction of a second with 500 examples, and about 8 seconds and 300 MB with 5,000.
 
 ## What's proved
 These are proved for Int values and labels, with any number of examples and labels, balanced or not, and with any table of distances, even a lopsided one. poll.stet defines a vote without the package's code, and proved.stet has the rules that span several calls.
@@ -154,6 +154,7 @@ These are proved for Int values and labels, with any number of examples and labe
 - **A confidence for each label.** The same holds of `labels_for_each`, with the label's own m calibration examples in place of all n. `always_offered` lists exactly the labels for which the confidence is above m / (m + 1), each once and with its m, and each is offered for every value.
 - **Coverage.** Take any pool of labeled values, and predict each one with all the others as the calibration set. The share whose true label is offered is at least the confidence, up to a float's rounding, where a label that was in neither set doesn't count as a miss. With `labels_for_each`, that holds among the values of each label. That gives the promised rate on new values only if you've seen every label, and your calibration set is a fair sample that the classifier wasn't trained on. The package can't check either.
 - **Condensing.** A store from `Condensed.new`, with any limit or none, gives an original example its own label exactly when it doesn't report a conflict for it. Each conflict is between different labels at zero distance. The kept examples are in their original order, and a label from `store.classify` comes from the nearest of them, with its original position and true distance.
+- **Condensing's passes.** Going over n examples until no more need to be kept takes at most 8(n + 1)² steps, in any order and with any limit or none. A step is about one turn of a loop. The time of the whole call is only tested.
 - **The limit.** A store never gives a label from an example that's farther than its limit. It fails with `TooFar` exactly if the value's distances are all valid and no kept example is within the limit. That names the nearest kept example, or the earliest of those that are equally near, with its original position and true distance. A store from `Condensed.new` has the limit that it was given, and never calls an original example too far, even a conflict.
 - **Duplicates.** Where an example is at zero from itself, and each example at zero from it is at zero from just the same ones, they're a group. No label has more of its members than the one that the store gives them, and a tie goes to the label that appears first. A conflict in a group names the earliest member with that label.
 - **Restoring.** `Condensed.restore` keeps its parts as given. It succeeds exactly if there are examples and the positions are one for each and strictly rise, whatever the conflicts, the limit and the distance are. The parts of a store from `Condensed.new`, including its limit, with the same distance, make an identical store, which has the same answer or failure for every value. Your file format isn't covered. With any other limit or distance, nothing is proved about what the original examples get.
@@ -176,6 +177,7 @@ Each distance is checked as it's measured. A confidence outside 0 to 1, a `max_s
 - Where there's no group, which examples are conflicts, which one each names as `other`, and that it gets that one's label.
 - That restoring measures no distance, and that a program which doesn't pass it a limit doesn't build.
 - That `ApartFromItself` comes only when an example would lose its label, which kind of `InvalidPositions` you get, and the positions and the numbers in any failure but `TooFar`.
+- That condensing as a whole takes about as long in any order.
 - Which examples condensing keeps, and that it makes the store smaller. That includes keeping the same ones with an infinite limit as with none.
 
-tests/model.tests compares the package with a slow, plain model. It generates short lists with many ties and duplicates, up to a dozen labels, and lopsided and infinite distances. For condensing, it generates whole tables of distances too. It also has fixed lists of 250 examples, one with a neighborhood of over 50 and one with forty labels. Its tests of votes run both balanced and not, and those of generated stores run with several limits. tests/rare_labels.tests has worked cases for rare labels, tests/infinity.tests for infinite distances, and tests/limits.tests for limits. tests/restoring.tests takes stores through JSON and back. test/large.stet runs 1,500 words under edit distance, condenses them with and without a limit, and then makes one word rare. test/lost_limit.sh tries to build programs that restore a store without its limit. test/importer.sh releases and runs each example above in a project of its own, both as it is and with a distance that can overflow. slow/claiming_importer.sh, which is run by hand, releases a program that claims that its calls never panic.
+tests/model.tests compares the package with a slow, plain model. It generates short lists with many ties and duplicates, up to a dozen labels, and lopsided and infinite distances. For condensing, it generates whole tables of distances too. It also has fixed lists of 250 examples, one with a neighborhood of over 50 and one with forty labels. Its tests of votes run both balanced and not, and those of generated stores run with several limits. tests/rare_labels.tests has worked cases for rare labels, tests/infinity.tests for infinite distances, and tests/limits.tests for limits. tests/restoring.tests takes stores through JSON and back. test/large.stet runs 1,500 words under edit distance, condenses them with and without a limit, and then makes one word rare. test/timing.stet times condensing on several shapes of data, in several orders and with several limits. test/lost_limit.sh tries to build programs that restore a store without its limit. test/importer.sh releases and runs each example above in a project of its own, both as it is and with a distance that can overflow. slow/claiming_importer.sh, which is run by hand, releases a program that claims that its calls never panic.

@@ -460,7 +460,8 @@ fn number_labels<L: Owned + Copy + Key>(labels: [L]) -> List<Size> {
 }
 
 // Says which examples to keep. Keeping one can spoil the answer for another that had been right,
-// so it goes over them until nothing is added.
+// so it goes over them until nothing is added. That can take a pass for each one that's kept, so
+// it remembers each example's nearest, and a pass never searches a row.
 fn choose(rows: [List<Distance>], labels: [Size], deciders: [Size], reach: Limit) -> List<Bool> {
   proved require is_square(rows, labels.size) and deciders.size == rows.size
   proved require every decider in deciders { decider < rows.size }
@@ -477,15 +478,24 @@ fn choose(rows: [List<Distance>], labels: [Size], deciders: [Size], reach: Limit
   claim every position, row in rows { is_settled(row, labels, result, deciders[position], reach) }
 
   var is_kept = List.filled(rows.size, false)
+  var closest = List<Neighbor?>.filled(rows.size, none)
   loop {
+    invariant are_closest(closest, rows, is_kept, deciders)
     decreases is_kept.count(kept => not kept)
+    invariant cost.steps() <= 4 * (rows.size + 1) * (is_kept.count(kept => kept) + 1)
     invariant every at, kept in is_kept {
       if kept { deciders.has(at) }
     }
 
     spec before = is_kept
+    spec spent = cost.steps()
     var has_grown = false
     for position, row in rows {
+      invariant cost.steps()
+        <= spent
+          + 2 * position
+          + 2 * rows.size * (is_kept.count(kept => kept) - before.count(kept => kept))
+      invariant are_closest(closest, rows, is_kept, deciders)
       invariant if has_grown {
         is_kept.count(kept => not kept) < before.count(kept => not kept)
       } else {
@@ -499,17 +509,46 @@ fn choose(rows: [List<Distance>], labels: [Size], deciders: [Size], reach: Limit
 
       decider = deciders[position]
       if is_kept[decider] { continue }
-      if nearest_kept(row, is_kept) is some(at)
-          and labels[at] == labels[decider]
-          and row[at] <= reach {
+      if closest[position] is some(best)
+          and labels[best.position] == labels[decider]
+          and best.distance <= reach {
         continue
       }
 
-      is_kept[decider] = true
+      keep(decider, edit is_kept, edit closest, rows, deciders)
       has_grown = true
     }
 
     if not has_grown { return is_kept }
+  }
+}
+
+// Keeps one more example. `closest` has each example's nearest that's kept, and breaks ties as
+// `nearest` does, so that it's the one that the finished store will find. Reading down a column is
+// slow, so it skips those whose decider is kept, which are settled for good.
+fn keep(
+  added: Size,
+  edit is_kept: [Bool],
+  edit closest: [Neighbor?],
+  rows: [List<Distance>],
+  deciders: [Size],
+) {
+  proved require is_square(rows, is_kept.size) and added < rows.size
+  proved require are_closest(closest, rows, is_kept, deciders)
+
+  claim cost.steps() <= 2 * rows.size
+  claim is_kept == (old is_kept).with_item_at(added, true)
+  claim are_closest(closest, rows, is_kept, deciders)
+
+  is_kept[added] = true
+  for position, row in rows {
+    if is_kept[deciders[position]] { continue }
+    distance = row[added]
+    if closest[position] is some(best) and (best.distance, best.position) < (distance, added) {
+      continue
+    }
+
+    closest[position] = Neighbor { position: added, distance }
   }
 }
 
@@ -652,6 +691,24 @@ spec fn follows_turns<L: Exact + Equal>(
 spec fn is_nearest_kept(at: Int, row: [Distance], is_kept: [Bool]) -> Bool {
   0 <= at < row.size and row.size == is_kept.size and is_kept[at] and every other, distance in row {
     if is_kept[other] { comes_first(row[at], at, distance, other) }
+  }
+}
+
+// Each row whose decider isn't kept has its nearest that is, or none while nothing is kept.
+spec fn are_closest(
+  closest: [Neighbor?],
+  rows: [List<Distance>],
+  is_kept: [Bool],
+  deciders: [Size],
+) -> Bool {
+  closest.size == rows.size == deciders.size and every position, row in rows {
+    deciders[position] < is_kept.size
+      and (is_kept[deciders[position]]
+        or if closest[position] is some(best) {
+          is_nearest_kept(best.position, row, is_kept) and best.distance == row[best.position]
+        } else {
+          not is_kept.has(true)
+        })
   }
 }
 
