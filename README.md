@@ -180,4 +180,4 @@ Each distance is checked as it's measured. A confidence outside 0 to 1, a `max_s
 - That condensing as a whole takes about as long in any order.
 - Which examples condensing keeps, and that it makes the store smaller. That includes keeping the same ones with an infinite limit as with none.
 
-tests/model.tests compares the package with a slow, plain model. It generates short lists with many ties and duplicates, up to a dozen labels, and lopsided and infinite distances. For condensing, it generates whole tables of distances too. It also has fixed lists of 250 examples, one with a neighborhood of over 50 and one with forty labels. Its tests of votes run both balanced and not, and those of generated stores run with several limits. tests/rare_labels.tests has worked cases for rare labels, tests/infinity.tests for infinite distances, and tests/limits.tests for limits. tests/restoring.tests takes stores through JSON and back. test/large.stet runs 1,500 words under edit distance, condenses them with and without a limit, and then makes one word rare. test/timing.stet times condensing on several shapes of data, in several orders and with several limits. test/lost_limit.sh tries to build programs that restore a store without its limit. test/importer.sh releases and runs each example above in a project of its own, both as it is and with a distance that can overflow. slow/claiming_importer.sh, which is run by hand, releases a program that claims that its calls never panic.
+tests/model.tests compares the package with a slow, plain model. It generates short lists with many ties and duplicates, up to a dozen labels, and lopsided and infinite distances. For condensing, it generates whole tables of distances too. It also has fixed lists of 250 examples, one with a neighborhood of over 50 and one with forty labels. Its tests of votes run both balanced and not, and those of generated stores run with several limits. tests/rare_labels.tests has worked cases for rare labels, tests/infinity.tests for infinite distances, and tests/limits.tests for limits. tests/restoring.tests takes stores through JSON and back. test/large.stet runs 1,500 words under edit distance, condenses them with and without a limit, and then makes one word rare. test/timing.stet times condensing on several shapes of data, in several orders and with several limits, and training with many infinite distances. test/lost_limit.sh tries to build programs that restore a store without its limit. test/importer.sh releases and runs each example above in a project of its own, both as it is and with a distance that can overflow. slow/claiming_importer.sh, which is run by hand, releases a program that claims that its calls never panic.

@@ -1,5 +1,6 @@
 // Condensing takes about as long whatever its examples are, and whatever order they're in.
-import nearvote { Condensed, Example, Limit }
+// Training takes about as long when many of its distances are infinite.
+import nearvote { Classifier, Condensed, Example, Limit }
 import random
 
 data Point { x: F64, y: F64 }
@@ -98,6 +99,16 @@ fn check_any_order(shape: Shape, order: Order, limit: Limit?) {
   )
 }
 
+fn apart_in_lane(a: Point, b: Point, between_lanes: F64) -> F64 {
+  if a.y == b.y { apart(a, b) } else { between_lanes }
+}
+
+fn time_to_train(between_lanes: F64) -> Duration {
+  start = Clock.monotonic()
+  _ = Classifier.new(lanes(2000), apart_in_lane(_, _, between_lanes))
+  Clock.monotonic() - start
+}
+
 fn main() {
   limits: List<Limit?> = [none, 0.0, 30.0]
   for shape in Shape.all {
@@ -107,4 +118,7 @@ fn main() {
   }
 
   check_lanes()
+
+  // With infinity between the lanes, half of the sizes have too few voters.
+  check_as_fast("training", () => time_to_train(F64.infinity()), () => time_to_train(1e9))
 }
