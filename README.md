@@ -137,11 +137,13 @@ fn main() {
 - **A duplicate is another example,** and votes when its twin is left out. Rows that were copied by accident inflate the scores in `trials` and hide suspects, so remove them first.
 - **Keeping the calibration set apart** from the classifier's examples is your job, since the package can't tell a reused example from a duplicate. One that's reused votes for its own copy, and too few labels are offered: with a neighborhood of 1, asking for 90% got 57%.
 - **A confidence of 0.9** means that the true label is offered for at least 90% of values, on average, and not for each value or, unless you call `labels_for_each`, each label. That holds if the calibration set is a fair sample of the values to come, so shuffle your data before you split it, and don't remove the hard cases. With n calibration examples, a confidence above n / (n + 1) gets every label: 0.9 needs at least 9, and 0.99 needs 99. A label that's in neither set is never offered, so the rate is lower if new labels keep turning up.
+- **A calibrated classifier can offer a single label for a value that's like nothing it knows.** It compares the labels with each other, and doesn't ask whether any of them is near. In the first example, a stone of 900 grams gets just "lemon" at a confidence of 0.9. To turn such values away, look at the voters' distances, or use a store with a limit.
 - **A conflict** is an example that the store gives another label. Examples at zero distance from each other form a group of duplicates, and the store gives the whole group the label that most of them have. A tie goes to the tied label that appears first in the group. The members with any other label are the `conflicts`, in the examples' order, and each one's `other` is the group's earliest member with the winning label.
 - **Some distances make no such groups,** being zero one way only, or in a chain, or above zero from an example to itself. This rule covers them, and comes to the majority wherever there is a group. The examples take turns, from the one that's at zero from the most examples of its own label, and then the earliest. One is set aside if it's at zero from one with another label that has had its turn and stayed. Each example then gets the label of the nearest that stayed, or the earliest of those that are equally near. An example that loses its label this way is a conflict if that one is at zero distance. If it's farther, condensing fails with `ApartFromItself`, which can only happen to an example that's above zero from itself.
 - **Condensing** keeps the single nearest neighbor's answers for the original examples, and not those of the classifier's larger vote. That includes wrong labels, so remove real mistakes first. For a new value, the store's answer may differ from the full list's.
 - **A limit** is zero or more, and a value that's exactly at it is within it. An infinite one turns nothing away. An invalid distance still fails with `InvalidDistance`, however far the value is from the rest. `store.classify` can fail with either type, so name the one that you catch, as in `catch TooFar(far)` or `catch InvalidDistance(e)`.
 - **A limit can change which examples are kept,** and a small one makes a larger store, since condensing keeps enough examples that none of the original ones is too far. If your distance puts an example beyond the limit from itself, and from every other that could be kept, condensing fails with `ApartFromItself`. The limit is measured from the kept examples, so a new value can be too far even though it's near one that was dropped.
+- **Giving a store a limit can change a new value's label,** and not only withhold one, since other examples may be kept. In the first example, 85 grams is a lime with the limit of 30, and a lemon with none.
 - **To save a store,** write out its `examples`, `positions`, `conflicts` and `limit` in any format that keeps their order, and give them to `Condensed.restore` with the same distance, as above. A program that leaves the limit out of that call doesn't build. For parts that were saved with no limit, pass `none`. Stet's JSON keeps an infinite limit, and reads a file that has no limit as none, so save a store again if it had a limit that you didn't write out. To change the limit, condense again, since restoring with a smaller one can turn original examples away. With no examples, restoring fails with `NoExamples`. Otherwise it fails with `InvalidPositions` if the positions aren't one for each example (`:wrong_count`) or don't strictly rise (`:not_rising`). Read each position as a `Size`, or through `Size.of`, so that a negative one is refused too. Restoring doesn't check the conflicts, and can't tell whether the distance and the limit are the same.
 - **Cost.** Training, `suspects`, `report` and condensing each measure every pair of examples, and condensing holds those distances while it works. In any order, with or without a limit, condensing's time grows no faster than the number of pairs, apart from sorting. Classifying measures the distance to each example once, and `predict` also looks through the examples once for each label. On short words under edit distance, making every call but `report` once takes a fraction of a second with 500 examples, and about 8 seconds and 300 MB with 5,000.
 

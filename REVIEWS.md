@@ -1,4 +1,5 @@
 # Reviews
+Each review describes the commit that it names. Both bugs below have since been fixed, and so have the points on a forgotten limit and on voters at an infinite distance.
 
 ## 2027-01-07, of 91bda69
 One bug. Everything was tried from a separate project that imports the package.

@@ -1,5 +1,7 @@
 // Stores that have a limit, by the names that a caller uses.
-import nearvote { Condensed, Conflict, Example, InvalidDistance, Neighbor, TooFar, Vote }
+import nearvote {
+  Calibrated, Classifier, Condensed, Conflict, Example, InvalidDistance, Neighbor, TooFar, Vote,
+}
 
 type Fruit = lime | lemon | orange
 
@@ -84,6 +86,21 @@ test "a restored store has the limit that it's given, or none" {
 
   unlimited = Condensed.restore(examples, [3, 8], [], difference, limit: none)
   expect unlimited.limit is none and unlimited.classify(116) == answer(:lemon, 8, 16.0)
+}
+
+fn ten_fruits() -> List<Example<Int, Fruit>> {
+  weighed(:lime, [55, 60, 64, 70, 77]) + weighed(:lemon, [66, 95, 104, 110, 121])
+}
+
+test "a limit can change a new value's label, as the README warns" {
+  expect Condensed.new(ten_fruits(), difference, limit: 30.0).classify(85).label == :lime
+  expect Condensed.new(ten_fruits(), difference).classify(85).label == :lemon
+}
+
+test "a calibrated classifier has no limit, and is sure of a stone, as the README warns" {
+  held_out = weighed(:lime, [52, 61, 68, 73, 88]) + weighed(:lemon, [84, 99, 108, 115])
+  calibrated = Calibrated.new(Classifier.new(ten_fruits(), difference), held_out)
+  expect calibrated.predict(900).labels(0.9) == [:lemon]
 }
 
 test "the failure says which example is nearest, and how far it is" {
