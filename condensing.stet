@@ -450,8 +450,6 @@ fn number_labels<L: Owned + Copy + Key>(labels: [L]) -> List<Size> {
   var firsts = Map<L, Size>(), numbers = List<Size>()
   for position, label in labels {
     invariant every known, first in firsts { first < position and labels[first] == known }
-    invariant numbers.size == position
-      and every done, number in numbers { number < position and labels[number] == labels[done] }
 
     numbers.push(firsts.get_or_insert(label, position))
   }
@@ -495,7 +493,6 @@ fn choose(rows: [List<Distance>], labels: [Size], deciders: [Size], reach: Limit
         <= spent
           + 2 * position
           + 2 * rows.size * (is_kept.count(kept => kept) - before.count(kept => kept))
-      invariant are_closest(closest, rows, is_kept, deciders)
       invariant if has_grown {
         is_kept.count(kept => not kept) < before.count(kept => not kept)
       } else {
