@@ -6,7 +6,7 @@ None.
 ## Rules that must always hold
 1. A left-out example has no say in its own vote, balanced or not, whether as a voter or in a weight. That goes for choosing the neighborhood size, looking for labeling mistakes and the report.
 2. Only the nearest examples vote, and no label gets more votes than the one that I'm given. For a balanced classifier, none has more weight.
-3. The neighborhood size is one that gets the most left-out examples right. For a balanced classifier, its average is within 1e-9 of the best.
+3. Of the sizes that are tried, the neighborhood size is one that gets the most left-out examples right. For a balanced classifier, its average is within 1e-9 of the best.
 4. Asking for higher confidence, of either kind, never removes a label from the offered set.
 5. For values like the calibration set's, the true label is offered at least as often as I asked for, apart from labels that are in neither set.
 6. A condensed store gives every original example its own label, except for the conflicts that it reports, and those are all at zero distance. That goes for a store with a limit too, so none of them is too far.
