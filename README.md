@@ -156,7 +156,6 @@ These are proved for Int values and labels, with any number of examples and labe
 - **A confidence for each label.** The same holds of `labels_for_each`, with the label's own m calibration examples in place of all n. `always_offered` lists exactly the labels for which the confidence is above m / (m + 1), each once and with its m, and each is offered for every value.
 - **Coverage.** Take any pool of labeled values, and predict each one with all the others as the calibration set. The share whose true label is offered is at least the confidence, up to a float's rounding, where a label that was in neither set doesn't count as a miss. With `labels_for_each`, that holds among the values of each label. That gives the promised rate on new values only if you've seen every label, and your calibration set is a fair sample that the classifier wasn't trained on. The package can't check either.
 - **Condensing.** A store from `Condensed.new`, with any limit or none, gives an original example its own label exactly when it doesn't report a conflict for it. Each conflict is between different labels at zero distance. The kept examples are in their original order, and a label from `store.classify` comes from the nearest of them, with its original position and true distance.
-- **Condensing's passes.** Going over n examples until no more need to be kept takes at most 8(n + 1)² steps, in any order and with any limit or none. A step is about one turn of a loop. The time of the whole call is only tested.
 - **The limit.** A store never gives a label from an example that's farther than its limit. It fails with `TooFar` exactly if the value's distances are all valid and no kept example is within the limit. That names the nearest kept example, or the earliest of those that are equally near, with its original position and true distance. A store from `Condensed.new` has the limit that it was given, and never calls an original example too far, even a conflict.
 - **Duplicates.** Where an example is at zero from itself, and each example at zero from it is at zero from just the same ones, they're a group. No label has more of its members than the one that the store gives them, and a tie goes to the label that appears first. A conflict in a group names the earliest member with that label.
 - **Restoring.** `Condensed.restore` keeps its parts as given. It succeeds exactly if there are examples and the positions are one for each and strictly rise, whatever the conflicts, the limit and the distance are. The parts of a store from `Condensed.new`, including its limit, with the same distance, make an identical store, which has the same answer or failure for every value. Your file format isn't covered. With any other limit or distance, nothing is proved about what the original examples get.
@@ -179,7 +178,7 @@ Each distance is checked as it's measured. A confidence outside 0 to 1, a `max_s
 - Where there's no group, which examples are conflicts, which one each names as `other`, and that it gets that one's label.
 - That restoring measures no distance, and that a program which doesn't pass it a limit doesn't build.
 - That `ApartFromItself` comes only when an example would lose its label, which kind of `InvalidPositions` you get, and the positions and the numbers in any failure but `TooFar`.
-- That condensing as a whole takes about as long in any order.
+- That condensing takes about as long in any order.
 - Which examples condensing keeps, and that it makes the store smaller. That includes keeping the same ones with an infinite limit as with none.
 
 tests/model.tests compares the package with a slow, plain model. It generates short lists with many ties and duplicates, up to a dozen labels, and lopsided and infinite distances. For condensing, it generates whole tables of distances too. It also has fixed lists of 250 examples, one with a neighborhood of over 50 and one with forty labels. Its tests of votes run both balanced and not, and those of generated stores run with several limits. tests/rare_labels.tests has worked cases for rare labels, tests/infinity.tests for infinite distances, and tests/limits.tests for limits. tests/restoring.tests takes stores through JSON and back. test/large.stet runs 1,500 words under edit distance, condenses them with and without a limit, and then makes one word rare. test/timing.stet times condensing on several shapes of data, in several orders and with several limits, and training with many infinite distances. test/lost_limit.sh tries to build programs that restore a store without its limit. test/importer.sh releases and runs each example above in a project of its own, both as it is and with a distance that can overflow. slow/claiming_importer.sh, which is run by hand, releases a program that claims that its calls never panic.

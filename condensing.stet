@@ -7,7 +7,6 @@
 
 part proofs/condensing
 
-import cost
 import ./neighbors { Distance, Example, InvalidDistance, Neighbor, NoExamples, measure }
 import ./poll { all_measurable }
 import ./voting { Vote }
@@ -181,8 +180,7 @@ pub fn Condensed.new(
 
   reach = limit else F64.infinity()
   conflicts = find_conflicts(rows, labels, deciders, reach)
-  numbers = number_labels(labels)
-  is_kept = choose(rows, numbers, deciders, reach)
+  is_kept = choose(rows, labels, deciders, reach)
   positions = positions_of(is_kept)
   kept = positions.map(position => examples[position])
   store = Condensed { examples: kept, positions, conflicts, limit, distance }
@@ -198,7 +196,7 @@ pub fn Condensed.new(
   } by {
     nearest_kept_agrees(
       rows[position],
-      numbers,
+      labels,
       is_kept,
       store.positions,
       at,
@@ -440,27 +438,15 @@ fn find_conflicts<L: Key>(
   conflicts
 }
 
-// Gives equal labels the same number, so that comparing two is one step however large they are.
-fn number_labels<L: Owned + Copy + Key>(labels: [L]) -> List<Size> {
-  claim result.size == labels.size
-  claim every position, number in result {
-    number < labels.size and labels[number] == labels[position]
-  }
-
-  var firsts = Map<L, Size>(), numbers = List<Size>()
-  for position, label in labels {
-    invariant every known, first in firsts { first < position and labels[first] == known }
-
-    numbers.push(firsts.get_or_insert(label, position))
-  }
-
-  numbers
-}
-
 // Says which examples to keep. Keeping one can spoil the answer for another that had been right,
 // so it goes over them until nothing is added. That can take a pass for each one that's kept, so
 // it remembers each example's nearest, and a pass never searches a row.
-fn choose(rows: [List<Distance>], labels: [Size], deciders: [Size], reach: Limit) -> List<Bool> {
+fn choose<L: Key>(
+  rows: [List<Distance>],
+  labels: [L],
+  deciders: [Size],
+  reach: Limit,
+) -> List<Bool> {
   proved require is_square(rows, labels.size) and deciders.size == rows.size
   proved require every decider in deciders { decider < rows.size }
   proved require every position, row in rows { row[deciders[position]] <= reach }
@@ -471,7 +457,6 @@ fn choose(rows: [List<Distance>], labels: [Size], deciders: [Size], reach: Limit
   }
 
   claim terminates
-  claim cost.steps() <= 8 * (rows.size + 1) * (rows.size + 1)
   claim result.size == rows.size
   claim every position, row in rows { is_settled(row, labels, result, deciders[position], reach) }
 
@@ -480,19 +465,13 @@ fn choose(rows: [List<Distance>], labels: [Size], deciders: [Size], reach: Limit
   loop {
     invariant are_closest(closest, rows, is_kept, deciders)
     decreases is_kept.count(kept => not kept)
-    invariant cost.steps() <= 4 * (rows.size + 1) * (is_kept.count(kept => kept) + 1)
     invariant every at, kept in is_kept {
       if kept { deciders.has(at) }
     }
 
     spec before = is_kept
-    spec spent = cost.steps()
     var has_grown = false
     for position, row in rows {
-      invariant cost.steps()
-        <= spent
-          + 2 * position
-          + 2 * rows.size * (is_kept.count(kept => kept) - before.count(kept => kept))
       invariant if has_grown {
         is_kept.count(kept => not kept) < before.count(kept => not kept)
       } else {
@@ -533,7 +512,6 @@ fn keep(
   proved require is_square(rows, is_kept.size) and added < rows.size
   proved require are_closest(closest, rows, is_kept, deciders)
 
-  claim cost.steps() <= 2 * rows.size
   claim is_kept == (old is_kept).with_item_at(added, true)
   claim are_closest(closest, rows, is_kept, deciders)
 
@@ -710,9 +688,9 @@ spec fn are_closest(
 }
 
 // The kept examples give this row's example its decider's label, from within reach.
-spec fn is_settled(
+spec fn is_settled<L: Exact + Equal>(
   row: [Distance],
-  labels: [Size],
+  labels: [L],
   is_kept: [Bool],
   decider: Int,
   reach: F64,

@@ -2,9 +2,9 @@
 
 part of condensing
 
-proof fn nearest_kept_agrees(
+proof fn nearest_kept_agrees<L: Exact + Equal>(
   row: [Distance],
-  labels: [Size],
+  labels: [L],
   is_kept: [Bool],
   positions: [Size],
   at: Int,
