@@ -90,3 +90,13 @@ test "the report fails as the suspects do" {
   expect classifier.suspects() fails InvalidDistance { from: some(1), to: 0, .. }
   expect classifier.report() fails InvalidDistance { from: some(1), to: 0, .. }
 }
+
+test "alternating labels are all suspects, until each example is listed twice" {
+  once = Classifier.new(line("rgrg"), gap)
+  expect once.neighborhood_size == 1
+  expect once.suspects().map(suspect => suspect.position) == [0, 1, 2, 3]
+
+  twice = Classifier.new(line("rgrg") + line("rgrg"), gap)
+  expect twice.neighborhood_size == 1 and twice.trials[0].correct == 8
+  expect twice.suspects().is_empty()
+}

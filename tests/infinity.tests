@@ -1,5 +1,7 @@
 // Votes under a distance that's infinite between things that have nothing in common.
-import nearvote { Calibrated, Classifier, Example, LabelCount, LabelReport, Neighbor, Vote }
+import nearvote {
+  Calibrated, Classifier, Condensed, Example, LabelCount, LabelReport, Neighbor, TooFar, Vote,
+}
 
 type Label = ok | bad
 type Sample = Example<Int, Label>
@@ -82,4 +84,38 @@ test "a balanced weight is still divided by the examples that are infinitely far
 test "finite distances tie however large they are" {
   vote = Classifier.new(walled_parts(), walled(_, _, F64.max_value())).classify(1000)
   expect vote.label == :ok and vote.supporters.size == 8 and vote.dissenters.size == 6
+}
+
+fn five_parts() -> List<Sample> { labeled(:bad, [10, 12]) + labeled(:ok, [50, 52, 54]) }
+
+test "if all are infinitely far, the commonest label wins, or if balanced, the earliest" {
+  bad = all_at(F64.infinity(), [0, 1])
+  ok = all_at(F64.infinity(), [2, 3, 4])
+  expect trained(five_parts()).classify(5000)
+    == Vote { label: Label.ok, supporters: ok, dissenters: bad }
+  expect trained(five_parts(), is_balanced: true).classify(5000)
+    == Vote { label: Label.bad, supporters: bad, dissenters: ok }
+}
+
+test "a value that's infinitely far from all can still have a label ruled out" {
+  held_out = labeled(:bad, [11]) + labeled(:ok, [51, 53])
+  prediction = Calibrated.new(trained(five_parts()), held_out).predict(5000)
+  expect prediction.labels(0.75) == [:ok] and prediction.labels(0.76) == [:ok, :bad]
+  expect prediction.labels_for_each(0.5) == [:ok]
+  expect prediction.labels_for_each(0.51) == [:ok, :bad]
+}
+
+test "a store only keeps a cluster that's infinitely far if its label or its limit needs it" {
+  examples = labeled(:ok, [0, 10, 1000, 1010]) + labeled(:bad, [2000])
+  unlimited = Condensed.new(examples, walled(_, _, F64.infinity()))
+  expect unlimited.positions == [0, 4]
+  expect unlimited.classify(1010)
+    == Vote { label: Label.ok, supporters: all_at(F64.infinity(), [0]), dissenters: [] }
+
+  store = Condensed.new(examples, walled(_, _, F64.infinity()), limit: 100.0)
+  expect store.positions == [0, 2, 4]
+  expect store.classify(1010)
+    == Vote { label: Label.ok, supporters: all_at(10.0, [2]), dissenters: [] }
+  expect store.classify(5000) fails TooFar(far)
+    and far == TooFar { position: 0, distance: F64.infinity() }
 }

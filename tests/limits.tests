@@ -107,3 +107,36 @@ test "the failure says which example is nearest, and how far it is" {
   expect "{TooFar { position: 8, distance: 16.5 }}"
     == "the value is too far: the distance to example 8, the nearest, is 16.5"
 }
+
+test "the limit is measured from the examples that were kept" {
+  limes = weighed(:lime, [60, 75])
+  one = Condensed.new(limes, difference, limit: 15.0)
+  expect one.positions == [0] and one.classify(45).label == :lime
+  expect_too_far(one, 76, position: 0, distance: 16.0)
+
+  both = Condensed.new(limes, difference, limit: 14.0)
+  expect both.positions == [0, 1] and both.classify(76).label == :lime
+  expect_too_far(both, 45, position: 0, distance: 15.0)
+}
+
+test "restoring with a smaller limit can turn an original example away" {
+  saved = Condensed.new(ten_fruits(), difference)
+  expect saved.positions == [0, 2, 3, 5, 6]
+
+  store = Condensed.restore(saved.examples, saved.positions, saved.conflicts, difference, 15.0)
+  expect store.classify(110) == answer(:lemon, 6, 15.0)
+  expect_too_far(store, 121, position: 6, distance: 26.0)
+}
+
+test "with only one label, every answer is that label, and only a limit keeps a second example" {
+  limes = weighed(:lime, [55, 60, 64, 70])
+  classifier = Classifier.new(limes, difference)
+  expect classifier.trials.map(trial => trial.correct) == [4, 4, 4]
+  expect classifier.neighborhood_size == 1 and classifier.suspects().is_empty()
+
+  prediction = Calibrated.new(classifier, []).predict(900)
+  expect prediction.labels(1.0) == [:lime] and prediction.labels_for_each(1.0) == [:lime]
+
+  expect Condensed.new(limes, difference).positions == [0]
+  expect Condensed.new(limes, difference, limit: 5.0).positions == [0, 2, 3]
+}

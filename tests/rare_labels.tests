@@ -193,3 +193,17 @@ test "rounding doesn't move the number of examples that a confidence needs" {
   expect calibrated.predict(21).labels_for_each(0.9) == [:blue]
   expect calibrated.predict(21).labels_for_each(0.99) == [:blue, :red]
 }
+
+test "a label's only example is a suspect, and can still win a new value" {
+  examples = labeled(:ok, [10, 12, 14]) + labeled(:bad, [50])
+  classifier = Classifier.new(examples, gap, is_balanced: each(false, true))
+  sizes = if classifier.is_balanced { 2 } else { 3 }
+  expect correct(classifier) == List.filled(sizes, 3)
+  expect averages(classifier) == List.filled(sizes, 0.5)
+  expect classifier.neighborhood_size == 1
+
+  suspects = classifier.suspects()
+  expect suspects.map(suspect => (suspect.position, suspect.vote.label)) == [(3, :ok)]
+  expect positions(suspects[0].vote.supporters) == [2] and suspects[0].vote.dissenters.is_empty()
+  expect classifier.classify(49).label == :bad
+}
