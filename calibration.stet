@@ -21,35 +21,43 @@ pub type Prediction<L: Owned + Copy> {
   internal readonly rivals: List<Rival<L>>,
 }
 
+// A confidence holds either over all values together, or among the values of each label.
+internal type ConfidenceKind = overall | for_each
+
 // A label that lost the vote. It's offered at any confidence above `level`, and at any confidence
 // for each label above `own_level`.
 internal data Rival<L> { label: L, level: F64, own_level: F64 }
 
+internal fn Rival.level_for(self, kind: ConfidenceKind) -> F64 {
+  match kind {
+    :overall => @level
+    :for_each => @own_level
+  }
+}
+
 // Returns the plausible labels, starting with the vote's winner and then the least doubtful. With
 // n calibration examples, a confidence above n / (n + 1) can't rule any out.
 pub fn Prediction.labels(self, confidence: Confidence) -> List<L> {
-  claim identical(result.first(), some(@vote.label))
-  claim identical(
-    result[1..],
-    @rivals.filter(rival => rival.level < confidence).map(rival => rival.label),
-  )
+  claim @is_offer(result, :overall, confidence)
 
-  var labels: List<L> = [copy @vote.label]
-  labels.append(@rivals.filter(rival => rival.level < confidence).map(rival => rival.label))
-  labels
+  @offer(:overall, confidence)
 }
 
 // Like `labels`, but the confidence holds for each label separately, however rare it is. A label
 // with m calibration examples can't be ruled out at a confidence above m / (m + 1).
 pub fn Prediction.labels_for_each(self, confidence: Confidence) -> List<L> {
-  claim identical(result.first(), some(@vote.label))
-  claim identical(
-    result[1..],
-    @rivals.filter(rival => rival.own_level < confidence).map(rival => rival.label),
-  )
+  claim @is_offer(result, :for_each, confidence)
+
+  @offer(:for_each, confidence)
+}
+
+fn Prediction.offer(self, kind: ConfidenceKind, confidence: Confidence) -> List<L> {
+  claim @is_offer(result, kind, confidence)
 
   var labels: List<L> = [copy @vote.label]
-  labels.append(@rivals.filter(rival => rival.own_level < confidence).map(rival => rival.label))
+  labels.append(
+    @rivals.filter(rival => rival.level_for(kind) < confidence).map(rival => rival.label)
+  )
   labels
 }
 
@@ -363,6 +371,15 @@ fn farther_by(far: F64, near: F64) -> F64 {
 }
 
 // The claims above are written in terms of these definitions.
+
+// The labels are the winner, and then each rival whose level is below the confidence.
+spec fn Prediction.is_offer(self, labels: [L], kind: ConfidenceKind, confidence: F64) -> Bool {
+  identical(labels.first(), some(@vote.label))
+    and identical(
+      labels[1..],
+      @rivals.filter(rival => rival.level_for(kind) < confidence).map(rival => rival.label),
+    )
+}
 
 // How doubtful a label is in a poll, worked out with no ranking.
 internal spec fn doubt_in<L: Equal>(poll: Poll<L>, label: L) -> Doubt {
