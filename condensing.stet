@@ -1,11 +1,7 @@
 // Shrinks a store of examples, without changing what the nearest neighbor says about any of them.
-//
-// This is Hart's condensed nearest neighbor rule, with one change. Duplicates that are outvoted are
-// set aside first, and an example's decider is the nearest of those that stay. Where the store gets
-// an example wrong, Hart adds that example, and this adds its decider, so conflicts can't bloat it.
-// An example that would be beyond the store's limit counts as one that it gets wrong.
+// This file is the store, and the parts are the steps of making one.
 
-part proofs/condensing
+part condensing/distances, condensing/duplicates, condensing/choosing, proofs/condensing
 
 import ./neighbors { Distance, Example, InvalidDistance, Neighbor, NoExamples, measure }
 import ./poll { all_measurable }
@@ -292,268 +288,6 @@ pub fn Condensed.classify(self, value: T) -> Vote<L> fails InvalidDistance | Too
   }
 }
 
-// Returns the position of the least distance, or of the first if several tie.
-fn nearest(distances: [Distance]) -> Size {
-  require not distances.is_empty()
-
-  claim result < distances.size
-  claim every position, distance in distances {
-    comes_first(distances[result], result, distance, position)
-  }
-
-  var best: Size = 0
-  for position, distance in distances {
-    if distance < distances[best] { best = position }
-  }
-
-  best
-}
-
-// `rows[a][b]` is the distance from example a to example b.
-fn measure_all<T, L>(examples: [Example<T, L>], distance: fn(T, T) -> F64) -> List<List<Distance>> {
-  claim succeeds == all_measurable(examples, distance)
-  claim if succeeds {
-    is_square(result, examples.size) and every from, row in result {
-      every to in 0..examples.size {
-        row[to] == distance(examples[from].value, examples[to].value)
-      }
-    }
-  }
-
-  var rows = List<List<Distance>>()
-  for position, example in examples {
-    rows.push(measure(example.value, examples, distance, from: position))
-  }
-
-  rows
-}
-
-// Says which examples stay, and may decide a label. They take turns, from the one with the most
-// support, and then the earliest. One is set aside if it's at zero from one with another label that
-// has stayed. So in a group of duplicates, just those with the winning label stay. And with any
-// distance at all, one that's set aside is at zero from one that stays, which a plain vote at each
-// example wouldn't ensure.
-fn settle_duplicates<L: Key>(rows: [List<Distance>], labels: [L]) -> List<Bool> {
-  proved require is_square(rows, labels.size)
-
-  claim follows_turns(result, rows, labels)
-
-  supports = List.filled_by(rows.size, at => support_for(labels[at], rows[at], labels))
-  turns = List.filled_by(rows.size, at => at).sorted_by(at => -supports[at])
-  var stays = List.filled(rows.size, false)
-  prove every later in 0..turns.size {
-    every earlier in 0..later { goes_before(turns[earlier], turns[later], rows, labels) }
-  }
-
-  for done, position in turns {
-    invariant every later in done..turns.size { not stays[turns[later]] }
-    invariant every earlier in 0..done {
-      stays[turns[earlier]] != is_overruled(turns[earlier], stays, rows, labels)
-    }
-
-    stays[position] = not is_opposed(labels[position], rows[position], labels, stays)
-  }
-
-  stays
-}
-
-// Counts the examples at zero distance that have this label.
-fn support_for<L: Key>(label: L, row: [Distance], labels: [L]) -> Size {
-  proved require row.size == labels.size
-
-  claim result == support_in(label, row, labels)
-
-  var support: Size = 0
-  for position, distance in row {
-    if distance == 0.0 and labels[position] == label { support += 1 }
-  }
-
-  support
-}
-
-// Says whether an example at zero distance has another label, and has stayed.
-fn is_opposed<L: Key>(label: L, row: [Distance], labels: [L], stays: [Bool]) -> Bool {
-  proved require row.size == labels.size == stays.size
-
-  claim result == any at, distance in row { distance == 0.0 and stays[at] and labels[at] != label }
-
-  for position, distance in row {
-    if distance == 0.0 and stays[position] and labels[position] != label { return true }
-  }
-
-  false
-}
-
-// Returns the position of the example whose label each one is given: the nearest that stays.
-fn find_deciders(rows: [List<Distance>], stays: [Bool]) -> List<Size> {
-  proved require is_square(rows, stays.size) and stays.has(true)
-
-  claim result.size == rows.size
-  claim every position, row in rows { is_nearest_kept(result[position], row, stays) }
-
-  rows.map(row => nearest_kept(row, stays) else panic("the example whose turn is first stays"))
-}
-
-// Fails if an example can neither be given its own label nor be called a conflict.
-fn find_conflicts<L: Key>(
-  rows: [List<Distance>],
-  labels: [L],
-  deciders: [Size],
-  reach: Limit,
-) -> List<Conflict> {
-  proved require is_square(rows, labels.size) and deciders.size == rows.size
-  proved require every decider in deciders { decider < rows.size }
-
-  claim if fails {
-    any position, row in rows { row[deciders[position]] > 0.0 }
-  }
-
-  claim if succeeds {
-    every position, row in rows { row[deciders[position]] <= reach }
-  }
-
-  claim if succeeds {
-    every position, decider in deciders {
-      is_reported(position, result) == (labels[decider] != labels[position])
-    }
-  }
-
-  claim if succeeds {
-    every conflict in result {
-      conflict.position < rows.size
-        and conflict.other == deciders[conflict.position]
-        and labels[conflict.position] != labels[conflict.other]
-        and rows[conflict.position][conflict.other] == 0.0
-    }
-  }
-
-  var conflicts = List<Conflict>()
-  for position, row in rows {
-    other = deciders[position]
-    if labels[other] == labels[position] and row[other] <= reach { continue }
-    if row[other] > 0.0 { fail ApartFromItself { position } }
-    conflicts.push(Conflict { position, other })
-  }
-
-  conflicts
-}
-
-// Says which examples to keep. Keeping one can spoil the answer for another that had been right,
-// so it goes over them until nothing is added. That can take a pass for each one that's kept, so
-// it remembers each example's nearest, and a pass never searches a row.
-fn choose<L: Key>(
-  rows: [List<Distance>],
-  labels: [L],
-  deciders: [Size],
-  reach: Limit,
-) -> List<Bool> {
-  proved require is_square(rows, labels.size) and deciders.size == rows.size
-  proved require every decider in deciders { decider < rows.size }
-  proved require every position, row in rows { row[deciders[position]] <= reach }
-  proved require every position, row in rows {
-    every other in deciders {
-      comes_first(row[deciders[position]], deciders[position], row[other], other)
-    }
-  }
-
-  claim terminates
-  claim result.size == rows.size
-  claim every position, row in rows { is_settled(row, labels, result, deciders[position], reach) }
-
-  var is_kept = List.filled(rows.size, false)
-  var closest = List<Neighbor?>.filled(rows.size, none)
-  loop {
-    invariant are_closest(closest, rows, is_kept, deciders)
-    decreases is_kept.count(kept => not kept)
-    invariant every at, kept in is_kept {
-      if kept { deciders.has(at) }
-    }
-
-    spec before = is_kept
-    var has_grown = false
-    for position, row in rows {
-      invariant if has_grown {
-        is_kept.count(kept => not kept) < before.count(kept => not kept)
-      } else {
-        is_kept == before
-      }
-
-      // A pass that adds nothing has found every example settled.
-      invariant has_grown or every done in 0..position {
-        is_settled(rows[done], labels, is_kept, deciders[done], reach)
-      }
-
-      decider = deciders[position]
-      if is_kept[decider] { continue }
-      if closest[position] is some(best)
-          and labels[best.position] == labels[decider]
-          and best.distance <= reach {
-        continue
-      }
-
-      keep(decider, edit is_kept, edit closest, rows, deciders)
-      has_grown = true
-    }
-
-    if not has_grown { return is_kept }
-  }
-}
-
-// Keeps one more example. `closest` has each example's nearest that's kept, and breaks ties as
-// `nearest` does, so that it's the one that the finished store will find. Reading down a column is
-// slow, so it skips those whose decider is kept, which are settled for good.
-fn keep(
-  added: Size,
-  edit is_kept: [Bool],
-  edit closest: [Neighbor?],
-  rows: [List<Distance>],
-  deciders: [Size],
-) {
-  proved require is_square(rows, is_kept.size) and added < rows.size
-  proved require are_closest(closest, rows, is_kept, deciders)
-
-  claim is_kept == (old is_kept).with_item_at(added, true)
-  claim are_closest(closest, rows, is_kept, deciders)
-
-  is_kept[added] = true
-  for position, row in rows {
-    if is_kept[deciders[position]] { continue }
-    distance = row[added]
-    if closest[position] is some(best) and (best.distance, best.position) < (distance, added) {
-      continue
-    }
-
-    closest[position] = Neighbor { position: added, distance }
-  }
-}
-
-// Breaks ties as `nearest` does, so that it finds the example that the finished store will.
-fn nearest_kept(row: [Distance], is_kept: [Bool]) -> Size? {
-  proved require row.size == is_kept.size
-
-  claim if result is some(at) { is_nearest_kept(at, row, is_kept) } else { not is_kept.has(true) }
-
-  var best: Size? = none
-  for position, distance in row {
-    if not is_kept[position] { continue }
-    if best is some(at) and row[at] <= distance { continue }
-    best = position
-  }
-
-  best
-}
-
-fn positions_of(is_kept: [Bool]) -> List<Size> {
-  claim lists_kept(result, is_kept)
-
-  var positions = List<Size>()
-  for position, kept in is_kept {
-    if kept { positions.push(position) }
-  }
-
-  positions
-}
-
 // The claims above are written in terms of these definitions.
 
 pub spec fn Condensed.apart(self, from: T, to: T) -> F64 { @distance(from, to) }
@@ -569,144 +303,6 @@ pub spec fn is_within(distance: F64, limit: Limit?) -> Bool {
   if limit is some(most) { distance <= most } else { true }
 }
 
-spec fn comes_first(distance: F64, position: Int, other_distance: F64, other: Int) -> Bool {
-  distance < other_distance or (distance == other_distance and position <= other)
-}
-
 pub spec fn is_reported(position: Int, conflicts: [Conflict]) -> Bool {
   any conflict in conflicts { conflict.position == position }
-}
-
-// The examples at zero distance from this value are a group of duplicates, since each of them is at
-// zero from just the same ones. With an ordinary distance, that's true of every example's value.
-spec fn has_group<T, L>(value: T, examples: [Example<T, L>], distance: fn(T, T) -> F64) -> Bool {
-  distance(value, value) == 0.0 and every member in examples {
-    if distance(value, member.value) == 0.0 {
-      every other in examples {
-        (distance(member.value, other.value) == 0.0) == (distance(value, other.value) == 0.0)
-      }
-    }
-  }
-}
-
-// How many of the examples at zero distance from this value have the label.
-spec fn headcount<T, L: Equal>(
-  label: L,
-  value: T,
-  examples: [Example<T, L>],
-  distance: fn(T, T) -> F64,
-) -> Int {
-  range_list(0, examples.size)
-    .count(at => distance(value, examples[at].value) == 0.0 and examples[at].label == label)
-}
-
-// No label has more of the value's duplicates than the one at `first` does, and of the duplicates
-// whose labels have that many, it's the earliest.
-spec fn speaks_for_group<T, L: Equal>(
-  first: Int,
-  value: T,
-  examples: [Example<T, L>],
-  distance: fn(T, T) -> F64,
-) -> Bool {
-  0 <= first < examples.size
-    and distance(value, examples[first].value) == 0.0
-    and every at, member in examples {
-      most = headcount(examples[first].label, value, examples, distance)
-      own = headcount(member.label, value, examples, distance)
-      if distance(value, member.value) == 0.0 { own < most or (own == most and first <= at) }
-    }
-}
-
-spec fn is_square(rows: [List<Distance>], size: Int) -> Bool {
-  rows.size == size and every row in rows { row.size == size }
-}
-
-spec fn support_in<L: Exact + Equal>(label: L, row: [Distance], labels: [L]) -> Int {
-  require row.size == labels.size
-
-  range_list(0, row.size).count(at => row[at] == 0.0 and labels[at] == label)
-}
-
-// Example a has its turn before b.
-spec fn goes_before<L: Exact + Equal>(a: Int, b: Int, rows: [List<Distance>], labels: [L]) -> Bool {
-  require is_square(rows, labels.size), 0 <= a < rows.size, 0 <= b < rows.size
-
-  first = support_in(labels[a], rows[a], labels)
-  second = support_in(labels[b], rows[b], labels)
-  first > second or (first == second and a < b)
-}
-
-// This example is at zero from one with another label, which has its turn first and stays.
-spec fn is_overruled<L: Exact + Equal>(
-  position: Int,
-  stays: [Bool],
-  rows: [List<Distance>],
-  labels: [L],
-) -> Bool {
-  require is_square(rows, labels.size), stays.size == rows.size, 0 <= position < rows.size
-
-  any other in 0..rows.size {
-    stays[other]
-      and rows[position][other] == 0.0
-      and labels[other] != labels[position]
-      and goes_before(other, position, rows, labels)
-  }
-}
-
-spec fn follows_turns<L: Exact + Equal>(
-  stays: [Bool],
-  rows: [List<Distance>],
-  labels: [L],
-) -> Bool {
-  is_square(rows, labels.size) and stays.size == rows.size and every position in 0..rows.size {
-    stays[position] != is_overruled(position, stays, rows, labels)
-  }
-}
-
-spec fn is_nearest_kept(at: Int, row: [Distance], is_kept: [Bool]) -> Bool {
-  0 <= at < row.size and row.size == is_kept.size and is_kept[at] and every other, distance in row {
-    if is_kept[other] { comes_first(row[at], at, distance, other) }
-  }
-}
-
-// Each row whose decider isn't kept has its nearest that is, or none while nothing is kept.
-spec fn are_closest(
-  closest: [Neighbor?],
-  rows: [List<Distance>],
-  is_kept: [Bool],
-  deciders: [Size],
-) -> Bool {
-  closest.size == rows.size == deciders.size and every position, row in rows {
-    deciders[position] < is_kept.size
-      and (is_kept[deciders[position]]
-        or if closest[position] is some(best) {
-          is_nearest_kept(best.position, row, is_kept) and best.distance == row[best.position]
-        } else {
-          not is_kept.has(true)
-        })
-  }
-}
-
-// The kept examples give this row's example its decider's label, from within reach.
-spec fn is_settled<L: Exact + Equal>(
-  row: [Distance],
-  labels: [L],
-  is_kept: [Bool],
-  decider: Int,
-  reach: F64,
-) -> Bool {
-  row.size == labels.size == is_kept.size and 0 <= decider < row.size and any at in 0..row.size {
-    is_nearest_kept(at, row, is_kept) and labels[at] == labels[decider] and row[at] <= reach
-  }
-}
-
-// The positions are those that are kept, in order.
-spec fn lists_kept(positions: [Size], is_kept: [Bool]) -> Bool {
-  (every position in positions { position < is_kept.size and is_kept[position] })
-    and (every position, kept in is_kept {
-      if kept { positions.has(position) }
-    })
-    and every later in 0..positions.size {
-      every earlier in 0..later { positions[earlier] < positions[later] }
-    }
 }
