@@ -51,7 +51,8 @@ pub fn Prediction.labels_for_each(self, confidence: Confidence) -> List<L> {
   @offer(:for_each, confidence)
 }
 
-fn Prediction.offer(self, kind: ConfidenceKind, confidence: Confidence) -> List<L> {
+// This is inline so that the kind isn't tested again for each rival.
+inline fn Prediction.offer(self, kind: ConfidenceKind, confidence: Confidence) -> List<L> {
   claim @is_offer(result, kind, confidence)
 
   var labels: List<L> = [copy @vote.label]
