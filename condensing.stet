@@ -275,17 +275,12 @@ pub fn Condensed.classify(self, value: T) -> Vote<L> fails InvalidDistance | Too
     fail InvalidDistance { ..e, to: @positions[e.to] }
   }
 
-  at = nearest(distances)
+  Neighbor { position: at, distance } = nearest(distances)
   prove @is_nearest(at, value)
-  if @limit is some(limit) and distances[at] > limit {
-    fail TooFar { position: @positions[at], distance: distances[at] }
-  }
+  position = @positions[at]
+  if @limit is some(limit) and distance > limit { fail TooFar { position, distance } }
 
-  Vote {
-    label: @examples[at].label,
-    supporters: [Neighbor { position: @positions[at], distance: distances[at] }],
-    dissenters: [],
-  }
+  Vote { label: @examples[at].label, supporters: [Neighbor { position, distance }], dissenters: [] }
 }
 
 // The claims above are written in terms of these definitions.

@@ -66,9 +66,8 @@ fn choose<L: Key>(
   }
 }
 
-// Keeps one more example. `closest` has each example's nearest that's kept, and breaks ties as
-// `nearest` does, so that it's the one that the finished store will find. Reading down a column is
-// slow, so it skips those whose decider is kept, which are settled for good.
+// Keeps one more example. `closest` has each example's nearest that's kept. Reading down a column
+// is slow, so it skips those whose decider is kept, which are settled for good.
 fn keep(
   added: Size,
   edit is_kept: [Bool],
@@ -85,12 +84,9 @@ fn keep(
   is_kept[added] = true
   for position, row in rows {
     if is_kept[deciders[position]] { continue }
-    distance = row[added]
-    if closest[position] is some(best) and (best.distance, best.position) < (distance, added) {
-      continue
-    }
-
-    closest[position] = Neighbor { position: added, distance }
+    next = Neighbor { position: added, distance: row[added] }
+    if closest[position] is some(best) and not is_ahead(next, best) { continue }
+    closest[position] = next
   }
 }
 
@@ -118,7 +114,7 @@ spec fn are_closest(
     deciders[position] < is_kept.size
       and (is_kept[deciders[position]]
         or if closest[position] is some(best) {
-          is_nearest_kept(best.position, row, is_kept) and best.distance == row[best.position]
+          is_nearest_among(best.position, row, is_kept) and best.distance == row[best.position]
         } else {
           not is_kept.has(true)
         })
@@ -134,7 +130,7 @@ spec fn is_settled<L: Exact + Equal>(
   reach: F64,
 ) -> Bool {
   row.size == labels.size == is_kept.size and 0 <= decider < row.size and any at in 0..row.size {
-    is_nearest_kept(at, row, is_kept) and labels[at] == labels[decider] and row[at] <= reach
+    is_nearest_among(at, row, is_kept) and labels[at] == labels[decider] and row[at] <= reach
   }
 }
 

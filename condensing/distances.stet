@@ -1,4 +1,4 @@
-// The table of distances that condensing works from, and how to find the nearest example in a row.
+// The table of distances that condensing works from, and the rule for which example is nearest.
 
 part of condensing
 
@@ -21,34 +21,26 @@ fn measure_all<T, L>(examples: [Example<T, L>], distance: fn(T, T) -> F64) -> Li
   rows
 }
 
-// Returns the position of the least distance, or of the first if several tie.
-fn nearest(distances: [Distance]) -> Size {
-  require not distances.is_empty()
-
-  claim result < distances.size
-  claim every position, distance in distances {
-    comes_first(distances[result], result, distance, position)
-  }
-
-  var best: Size = 0
-  for position, distance in distances {
-    if distance < distances[best] { best = position }
-  }
-
-  best
+// Of two examples that are equally near, the earlier comes first. Making a store and asking it both
+// go by this, or the finished store might find another example than the one that was counted on.
+fn is_ahead(a: Neighbor, b: Neighbor) -> Bool {
+  if a.distance > b.distance { return false }
+  a.distance < b.distance or a.position < b.position
 }
 
-// Breaks ties as `nearest` does, so that it finds the example that the finished store will.
-fn nearest_kept(row: [Distance], is_kept: [Bool]) -> Size? {
-  proved require row.size == is_kept.size
+// Returns the nearest example, by its place in the row.
+fn nearest(row: [Distance]) -> Neighbor {
+  require not row.is_empty()
 
-  claim if result is some(at) { is_nearest_kept(at, row, is_kept) } else { not is_kept.has(true) }
+  claim result.position < row.size and identical(result.distance, row[result.position])
+  claim every position, distance in row {
+    comes_first(result.distance, result.position, distance, position)
+  }
 
-  var best: Size? = none
+  var best = Neighbor { position: 0, distance: row[0] }
   for position, distance in row {
-    if not is_kept[position] { continue }
-    if best is some(at) and row[at] <= distance { continue }
-    best = position
+    next = Neighbor { position, distance }
+    if is_ahead(next, best) { best = next }
   }
 
   best
@@ -64,8 +56,12 @@ spec fn comes_first(distance: F64, position: Int, other_distance: F64, other: In
   distance < other_distance or (distance == other_distance and position <= other)
 }
 
-spec fn is_nearest_kept(at: Int, row: [Distance], is_kept: [Bool]) -> Bool {
-  0 <= at < row.size and row.size == is_kept.size and is_kept[at] and every other, distance in row {
-    if is_kept[other] { comes_first(row[at], at, distance, other) }
-  }
+// The example at `at` is a candidate, no other is nearer, and no earlier one is as near.
+spec fn is_nearest_among(at: Int, row: [Distance], is_candidate: [Bool]) -> Bool {
+  0 <= at < row.size
+    and row.size == is_candidate.size
+    and is_candidate[at]
+    and every other, distance in row {
+      if is_candidate[other] { comes_first(row[at], at, distance, other) }
+    }
 }

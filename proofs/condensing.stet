@@ -39,7 +39,7 @@ proof fn decider_speaks_for_group<T, L: Equal>(
     }
   }
 
-  require is_nearest_kept(decider, rows[position], stays)
+  require is_nearest_among(decider, rows[position], stays)
   require has_group(examples[position].value, examples, distance)
 
   claim speaks_for_group(decider, examples[position].value, examples, distance)
