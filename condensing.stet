@@ -174,9 +174,8 @@ pub fn Condensed.new(
     decider_speaks_for_group(position, deciders[position], stays, rows, labels, examples, distance)
   }
 
-  reach = limit else F64.infinity()
-  conflicts = find_conflicts(rows, labels, deciders, reach)
-  is_kept = choose(rows, labels, deciders, reach)
+  conflicts = find_conflicts(rows, labels, deciders, limit)
+  is_kept = choose(rows, labels, deciders, limit)
   positions = positions_of(is_kept)
   kept = positions.map(position => examples[position])
   store = Condensed { examples: kept, positions, conflicts, limit, distance }
@@ -186,7 +185,7 @@ pub fn Condensed.new(
     every at in 0..store.positions.size {
       if store.is_nearest(at, example.value) {
         labels[store.positions[at]] == labels[deciders[position]]
-          and rows[position][store.positions[at]] <= reach
+          and is_within(rows[position][store.positions[at]], limit)
       }
     }
   } by {
@@ -197,7 +196,7 @@ pub fn Condensed.new(
       store.positions,
       at,
       deciders[position],
-      reach,
+      limit,
     )
   }
 
@@ -278,10 +277,13 @@ pub fn Condensed.classify(self, value: T) -> Vote<L> fails InvalidDistance | Too
   Neighbor { position: at, distance } = nearest(distances)
   prove @is_nearest(at, value)
   position = @positions[at]
-  if @limit is some(limit) and distance > limit { fail TooFar { position, distance } }
+  if is_beyond(distance, @limit) { fail TooFar { position, distance } }
 
   Vote { label: @examples[at].label, supporters: [Neighbor { position, distance }], dissenters: [] }
 }
+
+// A distance that's exactly at the limit is within it.
+fn is_beyond(distance: Distance, limit: Limit?) -> Bool { limit is some(most) and distance > most }
 
 // The claims above are written in terms of these definitions.
 

@@ -12,11 +12,11 @@ fn choose<L: Key>(
   rows: [List<Distance>],
   labels: [L],
   deciders: [Size],
-  reach: Limit,
+  limit: Limit?,
 ) -> List<Bool> {
   proved require is_square(rows, labels.size) and deciders.size == rows.size
   proved require every decider in deciders { decider < rows.size }
-  proved require every position, row in rows { row[deciders[position]] <= reach }
+  proved require every position, row in rows { is_within(row[deciders[position]], limit) }
   proved require every position, row in rows {
     every other in deciders {
       comes_first(row[deciders[position]], deciders[position], row[other], other)
@@ -25,7 +25,7 @@ fn choose<L: Key>(
 
   claim terminates
   claim result.size == rows.size
-  claim every position, row in rows { is_settled(row, labels, result, deciders[position], reach) }
+  claim every position, row in rows { is_settled(row, labels, result, deciders[position], limit) }
 
   var is_kept = List.filled(rows.size, false)
   var closest = List<Neighbor?>.filled(rows.size, none)
@@ -47,14 +47,14 @@ fn choose<L: Key>(
 
       // A pass that adds nothing has found every example settled.
       invariant has_grown or every done in 0..position {
-        is_settled(rows[done], labels, is_kept, deciders[done], reach)
+        is_settled(rows[done], labels, is_kept, deciders[done], limit)
       }
 
       decider = deciders[position]
       if is_kept[decider] { continue }
       if closest[position] is some(best)
           and labels[best.position] == labels[decider]
-          and best.distance <= reach {
+          and not is_beyond(best.distance, limit) {
         continue
       }
 
@@ -121,16 +121,18 @@ spec fn are_closest(
   }
 }
 
-// The kept examples give this row's example its decider's label, from within reach.
+// The kept examples give this row's example its decider's label, from within the limit.
 spec fn is_settled<L: Exact + Equal>(
   row: [Distance],
   labels: [L],
   is_kept: [Bool],
   decider: Int,
-  reach: F64,
+  limit: Limit?,
 ) -> Bool {
   row.size == labels.size == is_kept.size and 0 <= decider < row.size and any at in 0..row.size {
-    is_nearest_among(at, row, is_kept) and labels[at] == labels[decider] and row[at] <= reach
+    is_nearest_among(at, row, is_kept)
+      and labels[at] == labels[decider]
+      and is_within(row[at], limit)
   }
 }
 

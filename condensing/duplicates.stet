@@ -96,7 +96,7 @@ fn find_conflicts<L: Key>(
   rows: [List<Distance>],
   labels: [L],
   deciders: [Size],
-  reach: Limit,
+  limit: Limit?,
 ) -> List<Conflict> {
   proved require is_square(rows, labels.size) and deciders.size == rows.size
   proved require every decider in deciders { decider < rows.size }
@@ -106,7 +106,7 @@ fn find_conflicts<L: Key>(
   }
 
   claim if succeeds {
-    every position, row in rows { row[deciders[position]] <= reach }
+    every position, row in rows { is_within(row[deciders[position]], limit) }
   }
 
   claim if succeeds {
@@ -127,7 +127,7 @@ fn find_conflicts<L: Key>(
   var conflicts = List<Conflict>()
   for position, row in rows {
     other = deciders[position]
-    if labels[other] == labels[position] and row[other] <= reach { continue }
+    if labels[other] == labels[position] and not is_beyond(row[other], limit) { continue }
     if row[other] > 0.0 { fail ApartFromItself { position } }
     conflicts.push(Conflict { position, other })
   }

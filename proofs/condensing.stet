@@ -9,16 +9,16 @@ proof fn nearest_kept_agrees<L: Exact + Equal>(
   positions: [Size],
   at: Int,
   decider: Int,
-  reach: F64,
+  limit: Limit?,
 ) {
-  require is_settled(row, labels, is_kept, decider, reach),
+  require is_settled(row, labels, is_kept, decider, limit),
     lists_kept(positions, is_kept),
     0 <= at < positions.size
   require every other, position in positions {
     comes_first(row[positions[at]], at, row[position], other)
   }
 
-  claim labels[positions[at]] == labels[decider] and row[positions[at]] <= reach
+  claim labels[positions[at]] == labels[decider] and is_within(row[positions[at]], limit)
 }
 
 // In a group, taking turns comes to a vote.
