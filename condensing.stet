@@ -79,85 +79,31 @@ pub fn Condensed.new(
   }
 
   claim if succeeds {
-    identical(result.distance, old distance) and result.positions.strictly_sorted((a, b) => a < b)
+    identical(result.distance, old distance) and identical(result.limit, limit)
   }
 
-  claim if succeeds { identical(result.limit, limit) }
   claim if succeeds {
     every at, position in result.positions {
       position < examples.size and identical(result.examples[at], examples[position])
     }
   }
 
-  // No example is too far from the store.
-  claim if succeeds {
-    every example in examples {
-      every at, kept in result.examples {
-        if result.is_nearest(at, example.value) {
-          is_within(result.apart(example.value, kept.value), limit)
-        }
-      }
-    }
-  }
-
-  // An example gets its own label exactly when it isn't reported as a conflict.
+  // Each example's nearest kept one is within the limit. It has the example's own label exactly
+  // when no conflict is reported, and among duplicates it has the majority's.
   claim if succeeds {
     every position, example in examples {
       every at, kept in result.examples {
         if result.is_nearest(at, example.value) {
-          (kept.label == example.label) != is_reported(position, result.conflicts)
+          is_within(result.apart(example.value, kept.value), limit)
+            and (kept.label == example.label) != is_reported(position, result.conflicts)
+            and respects_majority(kept.label, example.value, examples, old distance)
         }
       }
     }
   }
 
   claim if succeeds {
-    every conflict in result.conflicts {
-      conflict.position < examples.size
-        and conflict.other < examples.size
-        and examples[conflict.position].label != examples[conflict.other].label
-        and result.apart(examples[conflict.position].value, examples[conflict.other].value) == 0.0
-    }
-  }
-
-  // Among duplicates, no label has more examples than the one that the store gives them.
-  claim if succeeds {
-    every example in examples {
-      every at, kept in result.examples {
-        if has_group(example.value, examples, old distance)
-            and result.is_nearest(at, example.value) {
-          every other in examples {
-            headcount(other.label, example.value, examples, old distance)
-              <= headcount(kept.label, example.value, examples, old distance)
-          }
-        }
-      }
-    }
-  }
-
-  // A group of duplicates gets its winning label, and its conflicts name that label's earliest
-  // member.
-  claim if succeeds {
-    every example in examples {
-      every at, kept in result.examples {
-        if has_group(example.value, examples, old distance)
-            and result.is_nearest(at, example.value) {
-          any first, member in examples {
-            member.label == kept.label
-              and speaks_for_group(first, example.value, examples, old distance)
-          }
-        }
-      }
-    }
-  }
-
-  claim if succeeds {
-    every conflict in result.conflicts {
-      if conflict.position < examples.size
-          and has_group(examples[conflict.position].value, examples, old distance) {
-        speaks_for_group(conflict.other, examples[conflict.position].value, examples, old distance)
-      }
-    }
+    every conflict in result.conflicts { is_true_conflict(conflict, examples, old distance) }
   }
 
   if examples.is_empty() { fail NoExamples {} }

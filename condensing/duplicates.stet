@@ -137,6 +137,39 @@ fn find_conflicts<L: Key>(
 
 // The claims above are written in terms of these definitions.
 
+// If the value has a group of duplicates, no label has more of them than this one, and of labels
+// that have as many, this one appears first.
+spec fn respects_majority<T, L: Equal>(
+  label: L,
+  value: T,
+  examples: [Example<T, L>],
+  distance: fn(T, T) -> F64,
+) -> Bool {
+  not has_group(value, examples, distance)
+    or ((every other in examples {
+      headcount(other.label, value, examples, distance)
+        <= headcount(label, value, examples, distance)
+    })
+      and any first, member in examples {
+        member.label == label and speaks_for_group(first, value, examples, distance)
+      })
+}
+
+// The two examples have different labels and are at zero distance. In a group of duplicates,
+// `other` is the earliest member with the winning label.
+spec fn is_true_conflict<T, L: Equal>(
+  conflict: Conflict,
+  examples: [Example<T, L>],
+  distance: fn(T, T) -> F64,
+) -> Bool {
+  own = examples.get(conflict.position) else return false
+  other = examples.get(conflict.other) else return false
+  own.label != other.label
+    and distance(own.value, other.value) == 0.0
+    and (not has_group(own.value, examples, distance)
+      or speaks_for_group(conflict.other, own.value, examples, distance))
+}
+
 // The examples at zero distance from this value are a group of duplicates, since each of them is at
 // zero from just the same ones. With an ordinary distance, that's true of every example's value.
 spec fn has_group<T, L>(value: T, examples: [Example<T, L>], distance: fn(T, T) -> F64) -> Bool {
