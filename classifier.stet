@@ -56,16 +56,7 @@ pub fn Classifier.new(
 
   claim if succeeds {
     every at, trial in result.trials {
-      trial.size == at + 1
-        and trial.correct
-          == score(trial.size, result.examples.size, result.examples, result.distance, is_balanced)
-    }
-  }
-
-  claim if succeeds {
-    every trial in result.trials {
-      has_true_average(trial, result.examples, result.distance, is_balanced)
-        and 0.0 <= trial.average <= 1.0
+      trial.size == at + 1 and result.training().is_true_trial(trial)
     }
   }
 
@@ -82,18 +73,15 @@ pub fn Classifier.new(
 
   if examples.is_empty() { fail NoExamples {} }
   largest = if is_balanced { examples.size / 2 } else { examples.size - 1 }
-  credits = credits_of(examples)
-  var classifier = Classifier { examples, neighborhood_size: 1, is_balanced, trials: [], distance }
-  tallies = classifier.try_sizes(min(max_size else largest, largest), credits)
-  trials = trials_from(tallies, credits)
-  classifier.neighborhood_size = if is_balanced {
-    best_size_on_average(trials)
-  } else {
-    best_size(trials)
+  training = Training { examples, distance, is_balanced }
+  trials = training.run_trials(min(max_size else largest, largest))
+  Classifier {
+    examples: take training.examples,
+    neighborhood_size: if is_balanced { best_size_on_average(trials) } else { best_size(trials) },
+    is_balanced,
+    trials,
+    distance: take training.distance,
   }
-
-  classifier.trials = trials
-  classifier
 }
 
 // Returns the label that the nearest examples vote for, and who voted which way.
@@ -220,33 +208,51 @@ fn rank_others<T, L>(
   rank(measure(examples[position].value, examples, distance, from: position), left_out: position)
 }
 
+// All that a left-out vote depends on, apart from the size.
+type Training<T: Owned + Copy, L: Owned + Copy + Key> {
+  examples: List<Example<T, L>>,
+  distance: fn(T, T) -> F64,
+  is_balanced: Bool,
+}
+
+// Returns a trial for each size, from 1 up to `max_size`.
+fn Training.run_trials(self, max_size: Size) -> List<Trial> {
+  proved require max_size < @examples.size
+
+  claim succeeds == all_measurable(@examples, @distance)
+  claim if succeeds {
+    result.size == max_size
+      and every at, trial in result { trial.size == at + 1 and @is_true_trial(trial) }
+  }
+
+  credits = credits_of(@examples)
+  trials_from(@try_sizes(max_size, credits), credits)
+}
+
 // Returns a tally for each size, from 1 up.
-fn Classifier.try_sizes(self, max_size: Size, credits: [i128]) -> List<Tally> {
+fn Training.try_sizes(self, max_size: Size, credits: [i128]) -> List<Tally> {
   require max_size < @examples.size
   proved require are_credits(credits, @examples)
 
   claim succeeds == all_measurable(@examples, @distance)
   claim if succeeds {
-    result.size == max_size and every at, tally in result {
-      tally.correct == score(at + 1, @examples.size, @examples, @distance, @is_balanced)
-    }
+    result.size == max_size
+      and every at, tally in result { tally.correct == @score(at + 1, @examples.size) }
   }
 
   claim if succeeds {
     every at, tally in result {
-      tally.credit == credit_earned(at + 1, @examples.size, @examples, @distance, @is_balanced)
-        and 0 <= tally.credit <= credits.sum()
+      tally.credit == @credit_earned(at + 1, @examples.size) and 0 <= tally.credit <= credits.sum()
     }
   }
 
   var tallies = List.filled(max_size, Tally { correct: 0, credit: 0 })
   for position in 0..@examples.size {
-    invariant tallies.size == max_size and every at, tally in tallies {
-      tally.correct == score(at + 1, position, @examples, @distance, @is_balanced)
-    }
+    invariant tallies.size == max_size
+      and every at, tally in tallies { tally.correct == @score(at + 1, position) }
 
     invariant every at, tally in tallies {
-      tally.credit == credit_earned(at + 1, position, @examples, @distance, @is_balanced)
+      tally.credit == @credit_earned(at + 1, position)
         and 0 <= tally.credit <= credits[..position].sum()
     }
 
@@ -254,16 +260,10 @@ fn Classifier.try_sizes(self, max_size: Size, credits: [i128]) -> List<Tally> {
     spec before = tallies
     score_example(edit tallies, position, credits[position], others, @examples, @is_balanced)
     prove every at, tally in tallies {
-      tally.correct
-          == before[at].correct
-            + Int(gets_own_label(position, at + 1, @examples, @distance, @is_balanced))
+      tally.correct == before[at].correct + Int(@gets_own_label(position, at + 1))
         and tally.credit
           == before[at].credit
-            + if gets_own_label(position, at + 1, @examples, @distance, @is_balanced) {
-              credits[position]
-            } else {
-              0
-            }
+            + if @gets_own_label(position, at + 1) { credits[position] } else { 0 }
     } by {
       leader_is_winner(
         poll_without(position, @examples, @distance, at + 1, @is_balanced),
@@ -422,32 +422,23 @@ fn best_size_on_average(trials: [Trial]) -> NeighborhoodSize {
     else panic("the best is near enough to itself")
 }
 
+// The trial has the number and the average that the polls of its size come to.
+spec fn Training.is_true_trial(self, trial: Trial) -> Bool {
+  trial.correct == @score(trial.size, @examples.size)
+    and @has_true_average(trial)
+    and 0.0 <= trial.average <= 1.0
+}
+
 // How many of the first `count` examples get their own label from a poll of all the others.
-spec fn score<T, L: Equal>(
-  size: Int,
-  count: Int,
-  examples: [Example<T, L>],
-  distance: fn(T, T) -> F64,
-  is_balanced: Bool,
-) -> Int {
-  range_list(0, count)
-    .count(position => gets_own_label(position, size, examples, distance, is_balanced))
+spec fn Training.score(self, size: Int, count: Int) -> Int {
+  range_list(0, count).count(position => @gets_own_label(position, size))
 }
 
 // Each label has the same credit, split evenly among its examples. So the part of all the credit
 // that's earned is the fraction of each label's examples that are right, averaged over the labels.
-spec fn has_true_average<T, L: Equal>(
-  trial: Trial,
-  examples: [Example<T, L>],
-  distance: fn(T, T) -> F64,
-  is_balanced: Bool,
-) -> Bool {
-  possible = range_list(0, examples.size).sum(position => credit_of(position, examples))
-  is_fraction(
-    trial.average,
-    credit_earned(trial.size, examples.size, examples, distance, is_balanced),
-    possible,
-  )
+spec fn Training.has_true_average(self, trial: Trial) -> Bool {
+  possible = range_list(0, @examples.size).sum(position => credit_of(position, @examples))
+  is_fraction(trial.average, @credit_earned(trial.size, @examples.size), possible)
 }
 
 // The number is `part / whole`, to 62 binary places.
@@ -457,19 +448,9 @@ spec fn is_fraction(number: F64, part: Int, whole: Int) -> Bool {
 }
 
 // The credit of those of the first `count` examples that get their own label.
-spec fn credit_earned<T, L: Equal>(
-  size: Int,
-  count: Int,
-  examples: [Example<T, L>],
-  distance: fn(T, T) -> F64,
-  is_balanced: Bool,
-) -> Int {
+spec fn Training.credit_earned(self, size: Int, count: Int) -> Int {
   range_list(0, count).sum(position => {
-    if gets_own_label(position, size, examples, distance, is_balanced) {
-      credit_of(position, examples)
-    } else {
-      0
-    }
+    if @gets_own_label(position, size) { credit_of(position, @examples) } else { 0 }
   })
 }
 
@@ -484,16 +465,10 @@ spec fn credit_of<T, L: Equal>(position: Int, examples: [Example<T, L>]) -> Int 
   (1 << 78) / max(examples.count(example => example.label == own.label), 1)
 }
 
-spec fn gets_own_label<T, L: Equal>(
-  position: Int,
-  size: Int,
-  examples: [Example<T, L>],
-  distance: fn(T, T) -> F64,
-  is_balanced: Bool,
-) -> Bool {
-  0 <= position < examples.size
-    and poll_without(position, examples, distance, size, is_balanced)
-      .is_winner(examples[position].label)
+spec fn Training.gets_own_label(self, position: Int, size: Int) -> Bool {
+  0 <= position < @examples.size
+    and poll_without(position, @examples, @distance, size, @is_balanced)
+      .is_winner(@examples[position].label)
 }
 
 // No size did better than this one, and no smaller size did as well.
@@ -514,6 +489,10 @@ spec fn is_best_on_average(size: Int, trials: [Trial]) -> Bool {
 
 spec fn is_near_best(trial: Trial, trials: [Trial]) -> Bool {
   every other in trials { other.average - trial.average <= 1e-9 }
+}
+
+spec fn Classifier.training(self) -> Training<T, L> {
+  Training { examples: @examples, distance: @distance, is_balanced: @is_balanced }
 }
 
 // The list has the label that the others' vote gives each example.
