@@ -199,10 +199,15 @@ fn rank_others<T, L>(
     }
   }
 
-  claim succeeds == poll_without(position, examples, distance, 1, false).is_measurable()
+  claim succeeds
+    == every other in examples { distance(examples[position].value, other.value) >= 0.0 }
+  claim if succeeds { result.size == examples.size - 1 }
+
+  // One ranking serves every size, balanced or not.
   claim if succeeds {
-    poll_without(position, examples, distance, 1, false).is_ranked(result)
-      and result.size == examples.size - 1
+    every size: Int, is_balanced: Bool {
+      poll_without(position, examples, distance, size, is_balanced).is_ranked(result)
+    }
   }
 
   rank(measure(examples[position].value, examples, distance, from: position), left_out: position)
@@ -460,6 +465,8 @@ spec fn are_credits<T, L: Equal>(credits: [i128], examples: [Example<T, L>]) -> 
   }
 }
 
+// This has its own `1 << 78` on purpose. If it used `label_credit`, making that too small would
+// spoil the averages and leave every claim true.
 spec fn credit_of<T, L: Equal>(position: Int, examples: [Example<T, L>]) -> Int {
   own = examples.get(position) else return 0
   (1 << 78) / max(examples.count(example => example.label == own.label), 1)
@@ -515,6 +522,6 @@ spec fn Classifier.poll_of_others(self, position: Int) -> Poll<L> {
 proof fn credits_fit(credits: [i128]) {
   require every credit in credits { 1 <= credit <= label_credit }
 
-  claim credits.size <= credits.sum() <= credits.size * (1 << 78)
-  claim every end in 0..=credits.size { 0 <= credits[..end].sum() <= end * (1 << 78) }
+  claim credits.size <= credits.sum() <= credits.size * label_credit
+  claim every end in 0..=credits.size { 0 <= credits[..end].sum() <= end * label_credit }
 }

@@ -52,8 +52,8 @@ pub spec fn poll_without<T, L>(
 
 // No distance from one example to another, or to itself, is negative or a NaN.
 pub spec fn all_measurable<T, L>(examples: [Example<T, L>], distance: fn(T, T) -> F64) -> Bool {
-  every position in 0..examples.size {
-    poll_without(position, examples, distance, 1, false).is_measurable()
+  every from in examples {
+    every to in examples { distance(from.value, to.value) >= 0.0 }
   }
 }
 
