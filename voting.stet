@@ -79,7 +79,6 @@ fn Standing.beats(self, other: Standing) -> Bool {
 // A label that's in the census has its votes divided by the number of times that it's there.
 pub fn leaders<L: Key + Copy + Owned>(ballots: [L], census: [L]) -> List<L> {
   claim result.size == ballots.size
-  claim every last, leader in result { has_most_weight(leader, ballots[..last + 1], census) }
   claim every last, leader in result { leads(leader, ballots[..last + 1], census) }
 
   divisors = count_labels(census)
@@ -115,8 +114,6 @@ pub fn leaders<L: Key + Copy + Owned>(ballots: [L], census: [L]) -> List<L> {
     invariant every other: L {
       (standings.get(other)?.votes else 0) == ballots[..done].count_of(other)
     }
-
-    invariant every last, leader in found { has_most_weight(leader, ballots[..last + 1], census) }
 
     spec firsts = if standings.has(label) { firsts } else { firsts + [done] }
     var standing = standings.get(label)
@@ -157,10 +154,6 @@ pub spec fn divisor<L: Exact + Equal>(label: L, census: [L]) -> Int {
 // This is above zero if `a` is heavier than `b`, and zero if they tie.
 pub spec fn margin<L: Exact + Equal>(a: L, b: L, ballots: [L], census: [L]) -> Int {
   ballots.count_of(a) * divisor(b, census) - ballots.count_of(b) * divisor(a, census)
-}
-
-pub spec fn has_most_weight<L: Exact + Equal>(label: L, ballots: [L], census: [L]) -> Bool {
-  every other in ballots { margin(label, other, ballots, census) >= 0 }
 }
 
 // No label is heavier than this one, and none that's as heavy got a vote before it did.
@@ -228,7 +221,6 @@ pub fn hold_vote<T, L: Key + Copy + Owned>(
 
   spec nearest = ranking[..voter_count(ranking, size)]
   spec census = census_of(ranking, examples, is_balanced)
-  claim has_most_weight(result.label, ballots_of(nearest, examples), census)
   claim leads(result.label, ballots_cast(ranking, size, examples), census)
   claim identical(
     result.supporters,
