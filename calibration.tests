@@ -1,7 +1,7 @@
-import ./helpers { Color, gap, line }
+import ./helpers { Label, Labeled, gap, line }
 
 // Red ends at 1, green is at 10 and 11, and blue starts at 30.
-fn calibrated_on(held_out: [Example<Int, Color>]) -> Calibrated<Int, Color> {
+fn calibrated_on(held_out: [Labeled]) -> Calibrated<Int, Label> {
   Calibrated.new(Classifier.new(line("rr........gg..................bb"), gap), held_out)
 }
 
@@ -49,7 +49,7 @@ test "equally doubtful labels are offered in the order that they first appear" {
 test "rounding doesn't move the boundary" {
   // As floats, 100 * 0.07 is more than 7.
   calibrated = calibrated_on(List.filled_by(99, at => {
-    Example { value: 0, label: if at < 7 { Color.red } else { :blue } }
+    Example { value: 0, label: if at < 7 { Label.red } else { :blue } }
   }))
 
   expect calibrated.predict(2).labels(0.07) == [:red]

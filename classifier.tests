@@ -1,4 +1,4 @@
-import ./helpers { Color, gap, line }
+import ./helpers { gap, line, positions }
 
 fn scores(picture: Str) -> List<Int> {
   Classifier.new(line(picture), gap).trials.map(trial => trial.correct)
@@ -13,7 +13,7 @@ test "clean clusters only need the nearest neighbor" {
 test "a wrong label is outvoted by a larger neighborhood" {
   classifier = Classifier.new(line("r.rg..r.r..........g.g.g.g.g"), gap)
   expect classifier.neighborhood_size == 3
-  expect classifier.classify(3).dissenters.map(voter => voter.position) == [2]
+  expect positions(classifier.classify(3).dissenters) == [2]
 }
 
 test "an example doesn't vote for itself" {
@@ -70,7 +70,7 @@ test "a bad distance is refused in training and in classifying" {
 test "a wrong label is suspected, and its neighbors' labels aren't" {
   suspects = Classifier.new(line("r.rg..r.r..........g.g.g.g.g"), gap).suspects()
   expect suspects.map(suspect => (suspect.position, suspect.vote.label)) == [(2, :red)]
-  expect suspects[0].vote.supporters.map(voter => voter.position) == [1, 0, 3]
+  expect positions(suspects[0].vote.supporters) == [1, 0, 3]
 }
 
 test "the clearest mistake comes first" {

@@ -1,11 +1,10 @@
-import ./helpers { Color, gap, line }
+import ./helpers { Label, Labeled, answer, gap, line }
 
 test "each clean cluster shrinks to one example" {
   store = Condensed.new(line("rrr.....ggg.....bbb"), gap)
   expect store.positions == [0, 3, 6] and store.conflicts.is_empty()
   expect store.examples == line("r.......g.......b")
-  expect store.classify(9)
-    == Vote { label: :green, supporters: [Neighbor { position: 3, distance: 1.0 }], dissenters: [] }
+  expect store.classify(9) == answer(:green, 3, 1.0)
 }
 
 test "an example that a later addition spoils is kept too" {
@@ -27,19 +26,22 @@ test "conflicts are reported and left out, and duplicates that agree aren't conf
   expect store.positions == [1, 2] and store.classify(0).label == :green
 }
 
-fn all_at(value: Int, labels: [Color]) -> List<Example<Int, Color>> {
+fn duplicates_at(value: Int, labels: [Label]) -> List<Labeled> {
   labels.map(label => Example { value, label })
 }
 
 test "duplicates get the majority's label, even if another comes first" {
-  store = Condensed.new(all_at(60, [:red, :green, :green, :green]) + all_at(100, [:red]), gap)
+  store = Condensed.new(
+    duplicates_at(60, [:red, :green, :green, :green]) + duplicates_at(100, [:red]),
+    gap,
+  )
   expect store.classify(60).label == :green and store.classify(100).label == :red
   expect store.conflicts == [Conflict { position: 0, other: 1 }]
   expect store.positions == [1, 4]
 }
 
 test "a tie among duplicates goes to the tied label that appears first" {
-  store = Condensed.new(all_at(0, [:red, :green, :blue, :blue, :green]), gap)
+  store = Condensed.new(duplicates_at(0, [:red, :green, :blue, :blue, :green]), gap)
   expect store.classify(0).label == :green
   expect store.conflicts == [
     Conflict { position: 0, other: 1 },
@@ -47,7 +49,7 @@ test "a tie among duplicates goes to the tied label that appears first" {
     Conflict { position: 3, other: 1 },
   ]
 
-  pair = Condensed.new(all_at(0, [:red, :green]), gap)
+  pair = Condensed.new(duplicates_at(0, [:red, :green]), gap)
   expect pair.classify(0).label == :red and pair.conflicts == [Conflict { position: 1, other: 0 }]
 }
 
@@ -96,7 +98,7 @@ test "with a limit, enough examples are kept that none of them is too far" {
 }
 
 test "with a limit, a conflict still gets its majority's label" {
-  store = Condensed.new(line("g") + all_at(9, [:red, :green, :green]), gap, limit: 1.0)
+  store = Condensed.new(line("g") + duplicates_at(9, [:red, :green, :green]), gap, limit: 1.0)
   expect store.positions == [0, 2] and store.conflicts == [Conflict { position: 1, other: 2 }]
   expect store.classify(9).label == :green
 }

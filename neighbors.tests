@@ -1,6 +1,4 @@
-import ./helpers { gap, line }
-
-fn positions(ranking: [Neighbor]) -> List<Int> { ranking.map(neighbor => neighbor.position) }
+import ./helpers { gap, line, positions }
 
 test "the nearest example comes first, and ties keep their order" {
   distances = measure(3, line("r.g.b..r"), gap)

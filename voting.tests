@@ -1,7 +1,7 @@
-import ./helpers { Color, gap, line }
+import ./helpers { Label, gap, line }
 import ./neighbors { measure, rank }
 
-fn vote_at(value: Int, picture: Str, size: Size) -> Vote<Color> {
+fn vote_at(value: Int, picture: Str, size: Size) -> Vote<Label> {
   examples = line(picture)
   hold_vote(rank(measure(value, examples, gap)), size, examples, is_balanced: false)
 }

@@ -1,50 +1,43 @@
 // Votes under a distance that's infinite between things that have nothing in common.
 import nearvote {
-  Calibrated, Classifier, Condensed, Example, LabelCount, LabelReport, Neighbor, TooFar, Vote,
+  Calibrated, Classifier, Condensed, LabelCount, LabelReport, Neighbor, TooFar, Vote,
 }
-
-type Label = ok | bad
-type Sample = Example<Int, Label>
+import ../helpers { Label, Labeled, answer, gap, labeled }
 
 fn walled(a: Int, b: Int, beyond: F64) -> F64 {
-  gap = F64((a - b).abs())
-  if gap <= 100.0 { gap } else { beyond }
+  if gap(a, b) <= 100.0 { gap(a, b) } else { beyond }
 }
 
-fn labeled(label: Label, values: [Int]) -> List<Sample> {
-  values.map(value => Sample { value, label })
-}
-
-fn trained(examples: [Sample], is_balanced: Bool = false) -> Classifier<Int, Label> {
+fn trained(examples: [Labeled], is_balanced: Bool = false) -> Classifier<Int, Label> {
   Classifier.new(examples, walled(_, _, F64.infinity()), is_balanced: is_balanced)
 }
 
-fn walled_parts() -> List<Sample> {
+fn walled_parts() -> List<Labeled> {
   labeled(:ok, [10, 14, 20, 24, 30, 34, 40, 44]) + labeled(:bad, [12, 22, 32, 42, 1000, 1000])
 }
 
-fn all_at(distance: F64, positions: [Size]) -> List<Neighbor> {
+fn voters_at(distance: F64, positions: [Size]) -> List<Neighbor> {
   positions.map(position => Neighbor { position, distance })
 }
 
 test "examples that are infinitely far don't outvote exact matches" {
   classifier = trained(walled_parts(), is_balanced: each(false, true))
   expect classifier.classify(1000)
-    == Vote { label: Label.bad, supporters: all_at(0.0, [12, 13]), dissenters: [] }
+    == Vote { label: Label.bad, supporters: voters_at(0.0, [12, 13]), dissenters: [] }
   expect classifier.neighborhood_size == 3
   expect classifier.trials.size == if classifier.is_balanced { 7 } else { 13 }
 }
 
 test "a vote may have fewer voters than its size" {
   expect trained(walled_parts()).classify(143)
-    == Vote { label: Label.ok, supporters: all_at(99.0, [7]), dissenters: [] }
+    == Vote { label: Label.ok, supporters: voters_at(99.0, [7]), dissenters: [] }
 }
 
 test "if every example is infinitely far, they all vote" {
   expect trained(walled_parts()).classify(5000) == Vote {
     label: Label.ok,
-    supporters: all_at(F64.infinity(), [0, 1, 2, 3, 4, 5, 6, 7]),
-    dissenters: all_at(F64.infinity(), [8, 9, 10, 11, 12, 13]),
+    supporters: voters_at(F64.infinity(), [0, 1, 2, 3, 4, 5, 6, 7]),
+    dissenters: voters_at(F64.infinity(), [8, 9, 10, 11, 12, 13]),
   }
 }
 
@@ -71,14 +64,14 @@ test "so do calibrating and predicting" {
 test "a left-out example that's only near itself gets the vote of all the others" {
   suspects = trained(labeled(:ok, [10, 12]) + labeled(:bad, [1000])).suspects()
   expect suspects.map(suspect => suspect.vote)
-    == [Vote { label: Label.ok, supporters: all_at(F64.infinity(), [0, 1]), dissenters: [] }]
+    == [Vote { label: Label.ok, supporters: voters_at(F64.infinity(), [0, 1]), dissenters: [] }]
 }
 
 test "a balanced weight is still divided by the examples that are infinitely far" {
   // Each label has one voter, which is a quarter of the ok examples and a third of the bad.
   examples = labeled(:ok, [0, 1000, 3000, 3000]) + labeled(:bad, [10, 2000, 2000])
   expect trained(examples, is_balanced: true).classify(5)
-    == Vote { label: Label.bad, supporters: all_at(5.0, [4]), dissenters: all_at(5.0, [0]) }
+    == Vote { label: Label.bad, supporters: voters_at(5.0, [4]), dissenters: voters_at(5.0, [0]) }
 }
 
 test "finite distances tie however large they are" {
@@ -86,11 +79,11 @@ test "finite distances tie however large they are" {
   expect vote.label == :ok and vote.supporters.size == 8 and vote.dissenters.size == 6
 }
 
-fn five_parts() -> List<Sample> { labeled(:bad, [10, 12]) + labeled(:ok, [50, 52, 54]) }
+fn five_parts() -> List<Labeled> { labeled(:bad, [10, 12]) + labeled(:ok, [50, 52, 54]) }
 
 test "if all are infinitely far, the commonest label wins, or if balanced, the earliest" {
-  bad = all_at(F64.infinity(), [0, 1])
-  ok = all_at(F64.infinity(), [2, 3, 4])
+  bad = voters_at(F64.infinity(), [0, 1])
+  ok = voters_at(F64.infinity(), [2, 3, 4])
   expect trained(five_parts()).classify(5000)
     == Vote { label: Label.ok, supporters: ok, dissenters: bad }
   expect trained(five_parts(), is_balanced: true).classify(5000)
@@ -109,13 +102,11 @@ test "a store only keeps a cluster that's infinitely far if its label or its lim
   examples = labeled(:ok, [0, 10, 1000, 1010]) + labeled(:bad, [2000])
   unlimited = Condensed.new(examples, walled(_, _, F64.infinity()))
   expect unlimited.positions == [0, 4]
-  expect unlimited.classify(1010)
-    == Vote { label: Label.ok, supporters: all_at(F64.infinity(), [0]), dissenters: [] }
+  expect unlimited.classify(1010) == answer(:ok, 0, F64.infinity())
 
   store = Condensed.new(examples, walled(_, _, F64.infinity()), limit: 100.0)
   expect store.positions == [0, 2, 4]
-  expect store.classify(1010)
-    == Vote { label: Label.ok, supporters: all_at(10.0, [2]), dissenters: [] }
+  expect store.classify(1010) == answer(:ok, 2, 10.0)
   expect store.classify(5000) fails TooFar(far)
     and far == TooFar { position: 0, distance: F64.infinity() }
 }

@@ -1,18 +1,8 @@
 // What the package offers for a rare label, as a user sees it.
-import nearvote {
-  Calibrated, Neighbor, Classifier, Example, LabelCount, LabelReport, NeighborhoodSize,
-}
+import nearvote { Calibrated, Classifier, LabelCount, LabelReport, NeighborhoodSize }
+import ../helpers { Label, Labeled, gap, labeled, positions }
 
-type Label = ok | bad | red | green | blue | pink
-type Sample = Example<Int, Label>
-
-fn gap(a: Int, b: Int) -> F64 { F64((a - b).abs()) }
-
-fn labeled(label: Label, values: [Int]) -> List<Sample> {
-  values.map(value => Sample { value, label })
-}
-
-fn parts() -> List<Sample> {
+fn parts() -> List<Labeled> {
   labeled(:ok, [10, 20, 30, 40, 50, 60]) + labeled(:bad, [54, 67])
 }
 
@@ -72,8 +62,6 @@ test "getting everything right is an average of exactly 1" {
 
 fn balanced_parts() -> Classifier<Int, Label> { Classifier.new(parts(), gap, is_balanced: true) }
 
-fn positions(voters: [Neighbor]) -> List<Int> { voters.map(voter => voter.position) }
-
 test "a classifier is only balanced if that's asked for" {
   expect balanced_parts().is_balanced and not Classifier.new(parts(), gap).is_balanced
 }
@@ -119,7 +107,7 @@ fn found(classifier: Classifier<Int, Label>) -> List<(Label, Int, Int)> {
 }
 
 // The bad parts are too short or too long.
-fn two_sided_parts() -> List<Sample> {
+fn two_sided_parts() -> List<Labeled> {
   labeled(:ok, [10, 12, 14, 16, 18, 20]) + labeled(:bad, [7, 8, 22, 23])
 }
 
@@ -152,7 +140,7 @@ test "two or three balanced examples have one trial" {
   expect Classifier.new(examples, gap, is_balanced: true).trials.size == 1
 }
 
-fn colors_calibrated_on(held_out: [Sample]) -> Calibrated<Int, Label> {
+fn colors_calibrated_on(held_out: [Labeled]) -> Calibrated<Int, Label> {
   colors = labeled(:red, [0, 2]) + labeled(:green, [10, 12]) + labeled(:blue, [20, 22])
   Calibrated.new(Classifier.new(colors, gap, max_size: 1), held_out)
 }

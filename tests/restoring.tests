@@ -1,28 +1,15 @@
 // Restores saved stores, by the names that a caller uses.
 import json { Json }
 import nearvote {
-  Classifier, Condensed, Conflict, Example, InvalidDistance, InvalidPositions, Limit, Neighbor,
-  NoExamples, TooFar, Vote,
+  Classifier, Condensed, Conflict, Example, InvalidDistance, InvalidPositions, Limit, NoExamples,
+  TooFar,
 }
+import ../helpers { Label, Labeled, answer, gap, labeled }
 
-type Fruit = lime | lemon
-
-fn difference(a: Int, b: Int) -> F64 { (F64(a) - F64(b)).abs() }
-
-fn weighed(label: Fruit, grams: [Int]) -> List<Example<Int, Fruit>> {
-  grams.map(value => Example { value, label })
-}
-
-fn answer<L: Owned + Copy>(label: L, position: Size, distance: F64) -> Vote<L> {
-  Vote { label, supporters: [Neighbor { position, distance }], dissenters: [] }
-}
-
-type Color = red | green
-
-fn blocks(a: (Int, Int), b: (Int, Int)) -> F64 { difference(a.0, b.0) + difference(a.1, b.1) }
+fn blocks(a: (Int, Int), b: (Int, Int)) -> F64 { gap(a.0, b.0) + gap(a.1, b.1) }
 
 test "a restored store keeps a label that a classifier of its examples would lose" {
-  examples: List<Example<(Int, Int), Color>> = [
+  examples: List<Example<(Int, Int), Label>> = [
     Example { value: (1, 0), label: :red },
     Example { value: (0, 1), label: :green },
     Example { value: (2, 1), label: :green },
@@ -34,21 +21,19 @@ test "a restored store keeps a label that a classifier of its examples would los
 
   restored =
     Condensed.restore(store.examples, store.positions, store.conflicts, blocks, limit: none)
-  expect restored.classify((1, 1)) == answer(Color.red, 0, 1.0)
+  expect restored.classify((1, 1)) == answer(:red, 0, 1.0)
 }
 
-fn five_fruits() -> List<Example<Int, Fruit>> {
-  weighed(:lime, [55, 64, 70]) + weighed(:lemon, [66, 95])
-}
+fn five_fruits() -> List<Labeled> { labeled(:lime, [55, 64, 70]) + labeled(:lemon, [66, 95]) }
 
 test "a restored store answers with the original positions" {
-  store = Condensed.restore(five_fruits(), [0, 2, 3, 5, 6], [], difference, limit: none)
-  expect store.classify(67) == answer(Fruit.lemon, 5, 1.0)
-  expect store.classify(68) == answer(Fruit.lime, 3, 2.0)
+  store = Condensed.restore(five_fruits(), [0, 2, 3, 5, 6], [], gap, limit: none)
+  expect store.classify(67) == answer(:lemon, 5, 1.0)
+  expect store.classify(68) == answer(:lime, 3, 2.0)
 }
 
 fn nan_to_66(a: Int, b: Int) -> F64 {
-  if b == 66 { 0.0 / 0.0 } else { difference(a, b) }
+  if b == 66 { 0.0 / 0.0 } else { gap(a, b) }
 }
 
 test "a bad distance isn't met until a value is classified" {
@@ -63,23 +48,23 @@ test "restoring measures no distance" {
   expect Condensed.restore(five_fruits(), [0, 2, 3, 5, 6], [], forbidden, limit: 15.0) succeeds
 }
 
-fn three_limes() -> List<Example<Int, Fruit>> { weighed(:lime, [55, 60, 64]) }
+fn three_limes() -> List<Labeled> { labeled(:lime, [55, 60, 64]) }
 
 test "the parts are kept as given, even examples that condensing would drop" {
   conflicts: List<Conflict> = [Conflict { position: 7, other: 4 }]
-  store = Condensed.restore(three_limes(), [0, 4, 9], conflicts, difference, limit: none)
+  store = Condensed.restore(three_limes(), [0, 4, 9], conflicts, gap, limit: none)
   expect store.examples == three_limes() and store.positions == [0, 4, 9]
   expect store.conflicts == conflicts
-  expect store.classify(63) == answer(Fruit.lime, 9, 1.0)
+  expect store.classify(63) == answer(:lime, 9, 1.0)
 }
 
 test "any conflicts are accepted, and positions of any size" (conflicts: List<Conflict>) {
-  store = Condensed.restore(three_limes(), [0, 4, 1 << 56], conflicts, difference, limit: none)
-  expect store.conflicts == conflicts and store.classify(63) == answer(Fruit.lime, 1 << 56, 1.0)
+  store = Condensed.restore(three_limes(), [0, 4, 1 << 56], conflicts, gap, limit: none)
+  expect store.conflicts == conflicts and store.classify(63) == answer(:lime, 1 << 56, 1.0)
 }
 
 fn restore_limes(positions: List<Size>) {
-  _ = Condensed.restore(three_limes(), positions, [], difference, limit: none)
+  _ = Condensed.restore(three_limes(), positions, [], gap, limit: none)
 }
 
 test "positions that aren't one for each example are refused" {
@@ -102,21 +87,16 @@ test "the failure says what's wrong with the positions" {
 }
 
 test "no examples are refused, whatever the positions are" (positions: List<Size>) {
-  expect Condensed.restore(
-    weighed(:lime, []),
-    positions,
-    [],
-    difference,
-    limit: none,
-  ) fails NoExamples {}
+  expect Condensed.restore(labeled(:lime, []), positions, [], gap, limit: none) fails NoExamples {}
 }
 
-// There are few weights, so that ties, duplicates and conflicts are common.
+// There are few weights and labels, so that ties, duplicates and conflicts are common.
 type Grams = Int where 0 <= it <= 7
+type Fruit = Label where it is :lime | :lemon
 type Drawn = List<(Grams, Fruit)> where 1 <= it.size <= 12
 
 data Saved is Json {
-  examples: List<Example<Int, Fruit>>,
+  examples: List<Labeled>,
   positions: List<Size>,
   conflicts: List<Conflict>,
   limit: Limit?,
@@ -124,11 +104,11 @@ data Saved is Json {
 
 // From 100, this is negative to any weight above 3.
 fn bad_from_100(a: Int, b: Int) -> F64 {
-  if a == 100 { F64(3 - b) } else { difference(a, b) }
+  if a == 100 { F64(3 - b) } else { gap(a, b) }
 }
 
 test "a store that's been through a file answers and fails as it did" (drawn: Drawn) {
-  examples = drawn.map(((value, label)) => Example<Int, Fruit> { value, label })
+  examples = drawn.map(((value, label)) => Labeled { value, label })
   store = Condensed.new(examples, bad_from_100, each<Limit?>(none, 0.0, 2.0, F64.infinity()))
   text = json.encode(Saved {
     examples: store.examples,
@@ -159,9 +139,8 @@ test "a store that's been through a file answers and fails as it did" (drawn: Dr
 test "a file from before there were limits makes a store with none" {
   text = `{"examples":[{"value":60,"label":"lime"}],"positions":[3],"conflicts":[]}`
   saved = json.decode<Saved>(text)
-  store =
-    Condensed.restore(saved.examples, saved.positions, saved.conflicts, difference, saved.limit)
-  expect store.limit is none and store.classify(900) == answer(Fruit.lime, 3, 840.0)
+  store = Condensed.restore(saved.examples, saved.positions, saved.conflicts, gap, saved.limit)
+  expect store.limit is none and store.classify(900) == answer(:lime, 3, 840.0)
 }
 
 test "a file whose limit is negative or not a number is refused" {
