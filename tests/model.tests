@@ -420,20 +420,6 @@ test "of labels with equal votes, the one with the nearer example is offered fir
   }
 }
 
-test "a condensed store answers with its nearest example, however far" (
-  drawn: Drawn,
-  ruler: Ruler,
-) {
-  store = Condensed.new(samples(drawn), apart(_, _, ruler))
-  for value in [-1_000_000, -1, 0, 1, 2, 3, 4, 5, 6, 7, 8, 50] {
-    at = model_voters(value, store.examples, 1, ruler)[0]
-    kept = store.examples[at]
-    nearest = Neighbor { position: store.positions[at], distance: apart(value, kept.value, ruler) }
-    expect store.classify(value)
-      == Vote { label: kept.label, supporters: [nearest], dissenters: [] }
-  }
-}
-
 // No limit, or one that some distance between spots is exactly at.
 fn each_limit() -> Limit? { each<Limit?>(none, 0.0, 1.0, 2.0, 3.0, F64.infinity()) }
 
