@@ -1,6 +1,6 @@
 // A slow, plain model of the package, which calls none of its code and only borrows its records.
 // The model_*.tests files compare the two.
-import nearvote { Limit, Neighbor, Vote }
+import nearvote { LabelCount, LabelReport, Limit, Neighbor, Suspect, Vote }
 import ./samples { Ruler, Sample, apart }
 
 // Helpers that the whole model uses.
@@ -99,9 +99,64 @@ pub fn model_average(examples: [Sample], size: Int, ruler: Ruler, is_balanced: B
   total / F64(labels.size)
 }
 
+// The clearest comes first.
+pub fn model_suspects(
+  examples: [Sample],
+  size: Int,
+  ruler: Ruler,
+  is_balanced: Bool,
+) -> List<Suspect<Int>> {
+  model_mistakes(examples, size, ruler, is_balanced)
+    .map(position => Suspect {
+      position,
+      vote: model_vote(
+        examples[position].value,
+        examples,
+        size,
+        ruler,
+        is_balanced,
+        left_out: position,
+      ),
+    })
+    .sorted_by(suspect => {
+      against = suspect.vote.dissenters.size
+      F64(against) / F64(against + suspect.vote.supporters.size)
+    })
+}
+
+pub fn model_report(
+  examples: [Sample],
+  size: Int,
+  ruler: Ruler,
+  is_balanced: Bool,
+) -> List<LabelReport<Int>> {
+  if examples.size == 1 { return [] }
+
+  outcomes = positions_in(examples).map(at => {
+    given = model_label(examples[at].value, without(examples, at), size, ruler, is_balanced)
+    (examples[at].label, given)
+  })
+
+  labels = model_labels(examples)
+  labels.map(label => LabelReport {
+    label,
+    count: examples.count(example => example.label == label),
+    correct: outcomes.count(outcome => outcome == (label, label)),
+    misses: labels
+      .map(other => LabelCount {
+        label: other,
+        count: outcomes.count(outcome => outcome == (label, other)),
+      })
+      .filter(miss => miss.label != label and miss.count > 0),
+  })
+}
+
 // The offered labels.
 
-pub fn model_doubt(sample: Sample, examples: [Sample], size: Int, ruler: Ruler) -> (F64, F64) {
+// The share of the voters against a label, and then how much farther its nearest example is.
+pub type Doubt = (F64, F64)
+
+fn model_doubt(sample: Sample, examples: [Sample], size: Int, ruler: Ruler) -> Doubt {
   voters = model_voters(sample.value, examples, size, ruler)
   against = F64(voters.count(at => examples[at].label != sample.label)) / F64(voters.size)
   own = examples.filter(example => example.label == sample.label)
@@ -111,11 +166,37 @@ pub fn model_doubt(sample: Sample, examples: [Sample], size: Int, ruler: Ruler) 
   (against, if far == near { 0.0 } else { far - near })
 }
 
-// The textbook threshold, for true doubts that are sorted.
-pub fn is_within(doubt: (F64, F64), doubts: [(F64, F64)], percent: Int) -> Bool {
+// The doubts of some calibration examples' own labels, sorted.
+pub fn model_true_doubts(
+  held_out: [Sample],
+  examples: [Sample],
+  size: Int,
+  ruler: Ruler,
+) -> List<Doubt> {
+  held_out.map(sample => model_doubt(sample, examples, size, ruler)).sorted()
+}
+
+// The labels that lost the vote on a value, least doubtful first.
+pub fn model_rivals(
+  value: Int,
+  losers: [Int],
+  examples: [Sample],
+  size: Int,
+  ruler: Ruler,
+) -> List<(Int, Doubt)> {
+  losers
+    .map(label => (label, model_doubt(Sample { value, label }, examples, size, ruler)))
+    .sorted_by(((_, doubt)) => doubt)
+}
+
+// A rival is offered if it's within the textbook threshold, for true doubts that are sorted.
+pub fn is_within(doubt: Doubt, doubts: [Doubt], percent: Int) -> Bool {
   place = ((doubts.size + 1) * percent).ceil_div(100)
   place > doubts.size or (place > 0 and doubt <= doubts[place - 1])
 }
+
+// A label with this many calibration examples is always offered at a confidence for each label.
+pub fn is_too_few(count: Int, percent: Int) -> Bool { percent * (count + 1) > count * 100 }
 
 // A store.
 

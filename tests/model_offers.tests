@@ -1,6 +1,8 @@
 // Compares the offered labels with the model's, and counts how often the true one is among them.
 import nearvote { Calibrated, Classifier, LabelCount }
-import ./model { is_within, model_doubt, model_label, model_labels, without }
+import ./model {
+  is_too_few, is_within, model_label, model_labels, model_rivals, model_true_doubts, without,
+}
 import ./samples {
   Drawn, Ruler, Sample, Varied, along_the_line, apart, crowd, noisy_samples, samples,
   spots_and_beyond, varied_samples,
@@ -21,24 +23,18 @@ fn expect_offers(
   classifier = Classifier.new(examples, apart(_, _, ruler), is_balanced: is_balanced)
   size = classifier.neighborhood_size
   calibrated = Calibrated.new(classifier, held_out)
-  doubts = held_out.map(sample => model_doubt(sample, examples, size, ruler)).sorted()
+  doubts = model_true_doubts(held_out, examples, size, ruler)
   known = model_labels(examples + held_out)
-  own_doubts = Map.of(
-    known,
-    label => (
-      label,
-      held_out
-        .filter(sample => sample.label == label)
-        .map(sample => model_doubt(sample, examples, size, ruler))
-        .sorted(),
-    ),
-  )
+  own_doubts = Map.of(known, label => {
+    own = held_out.filter(sample => sample.label == label)
+    (label, model_true_doubts(own, examples, size, ruler))
+  })
 
   for percent in percents {
     expect calibrated.always_offered(F64(percent) / 100.0)
       == known
         .map(label => LabelCount { label, count: own_doubts[label].size })
-        .filter(own => percent * (own.count + 1) > own.count * 100)
+        .filter(own => is_too_few(own.count, percent))
   }
 
   for value in values {
@@ -46,10 +42,7 @@ fn expect_offers(
     expect prediction.vote == classifier.classify(value)
 
     winner = model_label(value, examples, size, ruler, is_balanced)
-    rivals = known
-      .filter(label => label != winner)
-      .map(label => (label, model_doubt(Sample { value, label }, examples, size, ruler)))
-      .sorted_by(((_, doubt)) => doubt)
+    rivals = model_rivals(value, known.filter(label => label != winner), examples, size, ruler)
     for percent in percents {
       var expected: List<Int> = [winner], expected_for_each: List<Int> = [winner]
       for (label, doubt) in rivals {

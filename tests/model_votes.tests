@@ -1,8 +1,6 @@
 // Compares a classifier's trials, votes, suspects and report with the model's.
-import nearvote { Classifier, LabelCount, LabelReport, Suspect, Trial }
-import ./model {
-  model_average, model_label, model_labels, model_mistakes, model_vote, positions_in, without,
-}
+import nearvote { Classifier, Trial }
+import ./model { model_average, model_mistakes, model_report, model_suspects, model_vote }
 import ./samples {
   Drawn, Ruler, Sample, Varied, along_the_line, apart, crowd, samples, spots_and_beyond,
   varied_samples,
@@ -66,25 +64,8 @@ test "the vote and its voters are the model's" (drawn: Drawn, ruler: Ruler) {
 
 fn expect_suspects(examples: [Sample], ruler: Ruler, is_balanced: Bool) {
   classifier = Classifier.new(examples, apart(_, _, ruler), is_balanced: is_balanced)
-  size = classifier.neighborhood_size
-  expected = model_mistakes(examples, size, ruler, is_balanced)
-    .map(position => Suspect {
-      position,
-      vote: model_vote(
-        examples[position].value,
-        examples,
-        size,
-        ruler,
-        is_balanced,
-        left_out: position,
-      ),
-    })
-    .sorted_by(suspect => {
-      against = suspect.vote.dissenters.size
-      F64(against) / F64(against + suspect.vote.supporters.size)
-    })
-
-  expect classifier.suspects() == expected
+  expect classifier.suspects()
+    == model_suspects(examples, classifier.neighborhood_size, ruler, is_balanced)
 }
 
 test "the suspects are the examples that the model outvotes" (drawn: Drawn, ruler: Ruler) {
@@ -93,35 +74,8 @@ test "the suspects are the examples that the model outvotes" (drawn: Drawn, rule
 
 fn expect_report(examples: [Sample], ruler: Ruler, is_balanced: Bool) {
   classifier = Classifier.new(examples, apart(_, _, ruler), is_balanced: is_balanced)
-  if examples.size == 1 {
-    expect classifier.report().is_empty()
-    return
-  }
-
-  outcomes = positions_in(examples).map(
-    at => (
-      examples[at].label,
-      model_label(
-        examples[at].value,
-        without(examples, at),
-        classifier.neighborhood_size,
-        ruler,
-        is_balanced,
-      ),
-    )
-  )
-  labels = model_labels(examples)
-  expect classifier.report() == labels.map(label => LabelReport {
-    label,
-    count: examples.count(example => example.label == label),
-    correct: outcomes.count(outcome => outcome == (label, label)),
-    misses: labels
-      .map(other => LabelCount {
-        label: other,
-        count: outcomes.count(outcome => outcome == (label, other)),
-      })
-      .filter(miss => miss.label != label and miss.count > 0),
-  })
+  expect classifier.report()
+    == model_report(examples, classifier.neighborhood_size, ruler, is_balanced)
 }
 
 test "the report counts what the model gives each label" (
