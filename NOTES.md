@@ -25,7 +25,6 @@ None.
 - "How much farther" in a label's doubt is a difference of distances, so a value that matches an example is treated like any other.
 - A label that only the calibration set has counts as the most doubtful.
 - If calibrating fails with `InvalidDistance`, its `from` is a position in the calibration set, and its `to` is one in the classifier's examples.
-- In a condensed store, the earlier of two equally near examples gives a value its label.
 - A store isn't always the smallest possible, but it never keeps a duplicate that's outvoted.
 - An infinite limit reads back as infinite, and not as none.
 - Restoring reports a wrong number of positions before any that don't rise, and of those, only the first.
