@@ -59,9 +59,8 @@ pub fn Classifier.new(
   }
 
   claim if succeeds {
-    every at, trial in result.trials {
-      trial.size == at + 1 and result.training().is_true_trial(trial)
-    }
+    given = Training { examples: old examples, distance: old distance, is_balanced }
+    every at, trial in result.trials { trial.size == at + 1 and given.is_true_trial(trial) }
   }
 
   claim if succeeds and result.examples.size > 1 {
@@ -218,10 +217,6 @@ fn rank_others<T, L>(
 }
 
 // The claims above are written in terms of these definitions.
-
-spec fn Classifier.training(self) -> Training<T, L> {
-  Training { examples: @examples, distance: @distance, is_balanced: @is_balanced }
-}
 
 // The list has the label that the others' vote gives each example.
 spec fn Classifier.are_winners(self, given: [L]) -> Bool {
