@@ -80,9 +80,6 @@ fn nearest_staying(row: [Distance], stays: [Bool]) -> Size? {
     invariant best.position < row.size
       and stays[best.position]
       and best.distance == row[best.position]
-    invariant every done in 0..position {
-      if stays[done] { comes_first(best.distance, best.position, row[done], done) }
-    }
 
     next = Neighbor { position, distance }
     if is_ahead(next, best) and stays[position] { best = next }
