@@ -90,17 +90,6 @@ fn keep(
   }
 }
 
-fn positions_of(is_kept: [Bool]) -> List<Size> {
-  claim lists_kept(result, is_kept)
-
-  var positions = List<Size>()
-  for position, kept in is_kept {
-    if kept { positions.push(position) }
-  }
-
-  positions
-}
-
 // The claims above are written in terms of these definitions.
 
 // Each row whose decider isn't kept has its nearest that is, or none while nothing is kept.
@@ -134,15 +123,4 @@ spec fn is_settled<L: Exact + Equal>(
       and labels[at] == labels[decider]
       and is_within(row[at], limit)
   }
-}
-
-// The positions are those that are kept, in order.
-spec fn lists_kept(positions: [Size], is_kept: [Bool]) -> Bool {
-  (every position in positions { position < is_kept.size and is_kept[position] })
-    and (every position, kept in is_kept {
-      if kept { positions.has(position) }
-    })
-    and every later in 0..positions.size {
-      every earlier in 0..later { positions[earlier] < positions[later] }
-    }
 }

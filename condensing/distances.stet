@@ -46,6 +46,41 @@ fn nearest(row: [Distance]) -> Neighbor {
   best
 }
 
+// Returns the position of the nearest candidate, or none if there isn't one.
+fn nearest_among(candidates: [Size], row: [Distance]) -> Size? {
+  proved require every position in candidates { position < row.size }
+
+  claim (result is none) == candidates.is_empty()
+  claim if result is some(at) {
+    candidates.has(at) and every other in candidates { comes_first(row[at], at, row[other], other) }
+  }
+
+  first = try candidates.first()
+  var best = Neighbor { position: first, distance: row[first] }
+  for done, position in candidates {
+    invariant candidates.has(best.position) and best.distance == row[best.position]
+    invariant every other in candidates[..done] {
+      comes_first(best.distance, best.position, row[other], other)
+    }
+
+    next = Neighbor { position, distance: row[position] }
+    if is_ahead(next, best) { best = next }
+  }
+
+  best.position
+}
+
+fn positions_of(is_marked: [Bool]) -> List<Size> {
+  claim lists_marked(result, is_marked)
+
+  var positions = List<Size>()
+  for position, marked in is_marked {
+    if marked { positions.push(position) }
+  }
+
+  positions
+}
+
 // The claims above are written in terms of these definitions.
 
 spec fn is_square(rows: [List<Distance>], size: Int) -> Bool {
@@ -63,5 +98,16 @@ spec fn is_nearest_among(at: Int, row: [Distance], is_candidate: [Bool]) -> Bool
     and is_candidate[at]
     and every other, distance in row {
       if is_candidate[other] { comes_first(row[at], at, distance, other) }
+    }
+}
+
+// The positions are those that are marked, in order.
+spec fn lists_marked(positions: [Size], is_marked: [Bool]) -> Bool {
+  (every position in positions { position < is_marked.size and is_marked[position] })
+    and (every position, marked in is_marked {
+      if marked { positions.has(position) }
+    })
+    and every later in 0..positions.size {
+      every earlier in 0..later { positions[earlier] < positions[later] }
     }
 }

@@ -66,26 +66,8 @@ fn find_deciders(rows: [List<Distance>], stays: [Bool]) -> List<Size> {
   claim result.size == rows.size
   claim every position, row in rows { is_nearest_among(result[position], row, stays) }
 
-  rows.map(row => nearest_staying(row, stays) else panic("the example whose turn is first stays"))
-}
-
-fn nearest_staying(row: [Distance], stays: [Bool]) -> Size? {
-  proved require row.size == stays.size
-
-  claim if result is some(at) { is_nearest_among(at, row, stays) } else { not stays.has(true) }
-
-  first = try stays.find(true)
-  var best = Neighbor { position: first, distance: row[first] }
-  for position, distance in row {
-    invariant best.position < row.size
-      and stays[best.position]
-      and best.distance == row[best.position]
-
-    next = Neighbor { position, distance }
-    if is_ahead(next, best) and stays[position] { best = next }
-  }
-
-  best.position
+  staying = positions_of(stays)
+  rows.map(row => nearest_among(staying, row) else panic("the example whose turn is first stays"))
 }
 
 // Fails if an example can neither be given its own label nor be called a conflict.

@@ -12,7 +12,7 @@ proof fn nearest_kept_agrees<L: Exact + Equal>(
   limit: Limit?,
 ) {
   require is_settled(row, labels, is_kept, decider, limit),
-    lists_kept(positions, is_kept),
+    lists_marked(positions, is_kept),
     0 <= at < positions.size
   require every other, position in positions {
     comes_first(row[positions[at]], at, row[position], other)
