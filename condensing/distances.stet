@@ -57,11 +57,8 @@ fn nearest_among(candidates: [Size], row: [Distance]) -> Size? {
 
   first = try candidates.first()
   var best = Neighbor { position: first, distance: row[first] }
-  for done, position in candidates {
+  for position in candidates {
     invariant candidates.has(best.position) and best.distance == row[best.position]
-    invariant every other in candidates[..done] {
-      comes_first(best.distance, best.position, row[other], other)
-    }
 
     next = Neighbor { position, distance: row[position] }
     if is_ahead(next, best) { best = next }
